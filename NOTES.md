@@ -1,0 +1,22 @@
+# Notes
+
+## Open questions about the spec
+- **What does "corner to corner" look like?** The spec also wants a lot to keep its position in both
+  of its grids. So the grids step down and right in turn, as in a quilt diagram. Two neighbors face
+  each other across the names of the stage that they share, and a lot's row or column runs straight
+  through both.
+- **Can a faulty lot be a suspect?** Only if it went into all of the other faulty lots, as a bad
+  yarn does that's wound onto a bad cone. A lone faulty lot isn't its own suspect.
+- **What if the same transfer is recorded twice,** as for two deliveries? Both rows share one cell.
+- **What if material goes back a stage, or stays in its stage,** as reused waste and rework do? It
+  gets a reference cell, like material that skipped a stage.
+
+## Rules that must always hold
+1. Each transfer that I recorded is exactly one cell, and no cell shows a transfer that I didn't.
+2. A lot keeps the same position in both grids that share it, however the lots are reordered.
+3. A lot is only called a suspect if it leads to every faulty lot.
+4. No lot that leads to every faulty lot is missing from the suspects, even if its material skipped
+   stages.
+5. A suspect's count of good descendants includes each good lot once, however many routes lead there.
+6. Records that can't be right are refused, and I'm told where. They're never drawn as if they were.
+7. The picture never overwrites my records.
