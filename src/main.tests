@@ -1,0 +1,57 @@
+// These tests run the real main on a simulated machine.
+import server/scenarios { CommandResult, run_command, write_file }
+
+const lots_csv = """
+  lot,stage,result
+  B1,bale,
+  B2,bale,
+  B3,bale,
+  M1,blend,
+  M2,blend,
+  Y1,yarn,faulty
+  Y2,yarn,faulty
+  Y3,yarn,good
+  """
+
+const transfers_csv = """
+  from,to
+  B1,M1
+  B2,M1
+  B2,M2
+  B3,M2
+  M1,Y1
+  M2,Y2
+  M2,Y3
+  B1,Y2
+  """
+
+fn with_records(scene: fn()) {
+  files = [("lots.csv", lots_csv), ("transfers.csv", transfers_csv)]
+  scenarios.run(main, autostart: false, files: files.map(x => (x.0, x.1.bytes)), scene)
+}
+
+fn refusal(exit_code: u8, message: Str) -> CommandResult {
+  CommandResult { exit_code, stderr: "staircase: {message}\n" }
+}
+
+test "the records are summed up" with scenarios {
+  with_records(() => {
+    expect run_command("lots.csv transfers.csv") == CommandResult {
+      stdout: "8 lots in 3 stages, and 8 transfers. Marked: 2 faulty, 1 good.\n",
+    }
+  })
+}
+
+test "a refusal says where the mistake is" with scenarios {
+  with_records(() => {
+    write_file("typo.csv", "from,to\nB1,M9\n")
+    write_file("loop.csv", "from,to\nB1,M1\nM1,B1\n")
+    expect run_command("lots.csv typo.csv")
+      == refusal(1, "typo.csv: line 2: \"M9\" isn't in the list of lots")
+    expect run_command("typo.csv transfers.csv")
+      == refusal(1, "typo.csv: line 1: there's no column called \"lot\"")
+    expect run_command("lots.csv loop.csv")
+      == refusal(1, "loop.csv: a lot can't go into itself: M1 > B1 > M1")
+    expect run_command("lots.csv gone.csv") == refusal(2, "gone.csv: no such file or folder")
+  })
+}

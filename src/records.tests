@@ -1,0 +1,81 @@
+import ./mill { Loop }
+
+const two_lots = "lot,stage,result\nB,bale,\nY,yarn,good\n"
+
+fn transfers_of(records: Mill) -> List<Text> {
+  records.lots.flat_map(lot => lot.sources.map(source => "{records.lots[source].name}>{lot.name}"))
+}
+
+test "stages come in the order that they're first listed" {
+  records =
+    read("lot,stage,result\nB1,bale,\nY1,yarn,good\nB2,bale,\nY2,yarn,faulty\n", "from,to\n")
+  expect records.stages == ["bale", "yarn"]
+  expect records.lots.map(lot => "{lot.name} {lot.stage} {lot.mark}")
+    == ["B1 0 unmarked", "Y1 1 good", "B2 0 unmarked", "Y2 1 faulty"]
+}
+
+test "a spreadsheet's export is read as it is" {
+  records = read(
+    "\u{feff}Stage; Lot ;Result;kg\r\nbale; B 1 ;;220,5\r\n;;;\r\nyarn;\"Y;1\";Faulty;90\r\n",
+    "To\tFrom\nY;1\tB 1\n",
+  )
+
+  expect transfers_of(records) == ["B 1>Y;1"]
+  expect records.lots[1].mark == :faulty
+}
+
+test "a lot may be listed before its source, and a repeated transfer counts once" {
+  records = read("lot,stage,result\nY,yarn,\nA,bale,\nB,bale,\n", "from,to\nA,Y\nB,Y\nA,Y\n")
+  expect transfers_of(records) == ["A>Y", "B>Y"]
+}
+
+fn expect_bad_lots(rows: Str, line: Int, take problem: Problem) {
+  expected = BadRecord { file: :lots, line, problem }
+  expect read("lot,stage,result\n{rows}", "from,to\n") fails BadRecord(bad) and bad == expected
+}
+
+test "a bad lot is refused with its line" {
+  expect_bad_lots("", 1, :no_lots)
+  expect_bad_lots("B,bale,\n\nB,yarn,\n", 4, :repeated_lot("B"))
+  expect_bad_lots(" ,bale,\n", 2, :blank("lot"))
+  expect_bad_lots("B,,\n", 2, :blank("stage"))
+  expect_bad_lots("B,bale,bad\n", 2, :unknown_result("bad"))
+  expect_bad_lots("\"B\n1\",bale,\n", 2, :unprintable("lot"))
+  expect_bad_lots("A,bale,\nB,bale\n", 3, :not_csv(:wrong_cell_count))
+}
+
+test "a missing column is refused" {
+  expect read("lot,stage\nB,bale\n", "from,to\n") fails BadRecord {
+    file: :lots,
+    line: 1,
+    problem: :missing_column("result"),
+  }
+
+  expect read(two_lots, "") fails BadRecord {
+    file: :transfers,
+    line: 1,
+    problem: :missing_column("from"),
+  }
+}
+
+test "a transfer has to name listed lots" {
+  expect read(two_lots, "from,to\nB,Y\n" + each("b,Y", "B,b")) fails BadRecord {
+    file: :transfers,
+    line: 3,
+    problem: :unknown_lot("b"),
+  }
+}
+
+test "a lot can't be made from itself" {
+  expect read(two_lots, "from,to\nB,B\n") fails Loop { names: ["B"] }
+  expect read(two_lots + "C,cone,\n", "from,to\nB,Y\nY,C\nC,B\n") fails Loop {
+    names: ["Y", "C", "B"],
+  }
+}
+
+test "a damaged file is read or refused, without a panic" (position: u8, byte: u8, in_lots: Bool) {
+  var lots = copy two_lots.bytes, transfers = copy "from,to\n\"B\",Y\n".bytes
+  edit damaged = if in_lots { lots } else { transfers }
+  damaged[Int(position) % damaged.size] = byte
+  _ = read(lots.utf8_lossy(), transfers.utf8_lossy()) catch _ {}
+}

@@ -1,0 +1,7 @@
+#!/bin/sh
+# Tries the built program, $PROGRAM, on real files. It runs in an empty folder.
+set -eu
+
+printf 'lot,stage,result\nB1,bale,\nY1,yarn,faulty\n' > lots.csv
+printf 'from,to\nB1,Y1\n' > transfers.csv
+"$PROGRAM" lots.csv transfers.csv | grep -qF '2 lots in 2 stages, and 1 transfer.'
