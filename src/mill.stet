@@ -43,3 +43,5 @@ fn renumbered(lot: Lot, new_index: [Size]) -> Lot {
 pub fn Mill.transfer_count(self) -> Int { @lots.sum(lot => lot.sources.size) }
 
 pub fn Mill.count_marked(self, mark: Mark) -> Int { @lots.count(lot => lot.mark == mark) }
+
+pub fn Mill.indexes(self) -> List<Size> { List<Size>.filled_by(@lots.size, index => index) }

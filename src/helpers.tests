@@ -1,0 +1,66 @@
+// Small generated mills, and a slow model of the spec that shares no code with the program.
+import ./mill { Mark, Mill }
+import ./records
+
+pub type Number = Int where 0 <= it <= 9
+pub type Stage = Int where 0 <= it <= 4
+
+// Ten lots, called L0 to L9. A link goes from its lower number to its higher, so there's no loop,
+// but it may skip stages, go back or stay in a stage. The lots are listed from `first_listed` on.
+pub data Sample {
+  stages: [Stage; 10],
+  marks: [Mark; 10],
+  links: List<(Number, Number)>,
+  first_listed: Number,
+}
+
+pub fn Sample.transfers(self) -> List<(Int, Int)> {
+  @links.filter(((a, b)) => a != b).map(((a, b)) => (Int(min(a, b)), Int(max(a, b))))
+}
+
+pub fn Sample.lots_csv(self) -> Text {
+  var text = "lot,stage,result\n"
+  for row in 0..10 {
+    lot = (row + @first_listed) % 10
+    result = if @marks[lot] == :unmarked { "" } else { @marks[lot].name }
+    text.add("L{lot},s{@stages[lot]},{result}\n")
+  }
+
+  text
+}
+
+pub fn Sample.transfers_csv(self) -> Text {
+  "from,to\n" + @transfers().map(((from, to)) => "L{from},L{to}\n").join("")
+}
+
+pub fn Sample.mill(self) -> Mill { records.read(@lots_csv(), @transfers_csv()) }
+
+pub fn Sample.descends(self, from: Int, to: Int) -> Bool {
+  var reached = Set.of([from])
+  for _ in 0..10 {
+    for (a, b) in @transfers() {
+      if reached.has(a) { reached.add(b) }
+    }
+  }
+
+  from != to and reached.has(to)
+}
+
+pub fn Sample.marked(self, mark: Mark) -> List<Int> {
+  List.filled_by(10, lot => lot).filter(lot => @marks[lot] == mark)
+}
+
+pub fn Sample.is_suspect(self, lot: Int) -> Bool {
+  others = @marked(:faulty).filter(other => other != lot)
+  not others.is_empty() and others.all(other => @descends(lot, other))
+}
+
+// Builds a mill from words, such as "B:bale Y:yarn:good" and "B>Y".
+pub fn mill_of(lots: Str, transfers: Str) -> Mill {
+  lot_rows = lots.words().map(word => {
+    word.replace(":", ",") + if word.count(":") == 1 { ",\n" } else { "\n" }
+  })
+
+  transfer_rows = transfers.words().map(word => word.replace(">", ",") + "\n")
+  records.read("lot,stage,result\n" + lot_rows.join(""), "from,to\n" + transfer_rows.join(""))
+}

@@ -1,0 +1,177 @@
+// Follows the marked lots back to their sources.
+import ./mill { Lot, Mark, Mill }
+
+spec fn went_into(lots: [Lot], from: Int, to: Int) -> Bool {
+  lots.get(to) is some(lot) and any source in lot.sources { source == from }
+}
+
+// Whether a chain of transfers, which may be empty, runs from one lot to another. A lot only goes
+// into later ones.
+spec fn leads_to(lots: [Lot], from: Int, to: Int) -> Bool {
+  decreases lots.size - from
+  claim if result { from <= to }
+
+  from == to
+    or any next in from + 1..lots.size { went_into(lots, from, next) and leads_to(lots, next, to) }
+}
+
+spec fn is_marked(lots: [Lot], index: Int, mark: Mark) -> Bool {
+  lots.get(index) is some(lot) and lot.mark == mark
+}
+
+// Whether a lot leads to every faulty lot, and there's one besides itself.
+spec fn is_common_source(lots: [Lot], from: Int) -> Bool {
+  (every to in 0..lots.size {
+    if lots[to].mark == :faulty { leads_to(lots, from, to) }
+  }) and any to in 0..lots.size { lots[to].mark == :faulty and to != from }
+}
+
+// How many of the lots before `end` have this mark and descend from `from`. This counts lots, and
+// not the routes to them.
+spec fn descendant_count(lots: [Lot], from: Int, mark: Mark, end: Int) -> Int {
+  decreases end
+
+  if end <= 0 { return 0 }
+  last = end - 1
+  descendant_count(lots, from, mark, last)
+    + Int(is_marked(lots, last, mark) and last != from and leads_to(lots, from, last))
+}
+
+// Flags `target` and each lot that leads to it.
+fn ancestry(records: Mill, target: Size) -> List<Bool> {
+  require target < records.lots.size
+  claim result.size == records.lots.size
+  claim every lot in 0..result.size { result[lot] == leads_to(records.lots, lot, target) }
+
+  spec lots = records.lots
+  var leads = List.filled(records.lots.size, false)
+  leads[target] = true
+  for lot in reverse 0..target + 1 {
+    invariant leads.size == lots.size and leads[target]
+    invariant every i in 0..lots.size {
+      if leads[i] { leads_to(lots, i, target) }
+    }
+
+    invariant every next in lot..lots.size {
+      if leads_to(lots, next, target) {
+        leads[next] and every source in lots[next].sources { leads[source] }
+      }
+    }
+
+    prove leads[lot] == leads_to(lots, lot, target)
+    if not leads[lot] { continue }
+    spec before = leads
+    for at, source in records.lots[lot].sources {
+      invariant leads.size == lots.size
+      invariant every i in 0..lots.size {
+        if before[i] { leads[i] }
+      }
+
+      invariant every i in 0..lots.size {
+        if leads[i] { leads_to(lots, i, target) }
+      }
+
+      invariant every done in 0..at { leads[lots[lot].sources[done]] }
+
+      prove went_into(lots, source, lot) and source < lot
+      prove leads_to(lots, source, target)
+      leads[source] = true
+    }
+  }
+
+  leads
+}
+
+// For each lot, how many of its descendants have this mark.
+fn descendant_counts(records: Mill, mark: Mark) -> List<Int> {
+  claim result.size == records.lots.size
+  claim every lot in 0..result.size {
+    result[lot] == descendant_count(records.lots, lot, mark, records.lots.size)
+  }
+
+  var counts = List.filled(records.lots.size, 0)
+  for target, marked in records.lots {
+    invariant counts.size == records.lots.size
+    invariant every i in 0..counts.size {
+      counts[i] == descendant_count(records.lots, i, mark, target)
+    }
+
+    if marked.mark != mark { continue }
+    leads = ancestry(records, target)
+    spec before = counts
+    for lot in 0..target {
+      invariant counts.size == before.size
+      invariant every i in 0..counts.size { counts[i] == before[i] + Int(i < lot and leads[i]) }
+
+      counts[lot] += Int(leads[lot])
+    }
+  }
+
+  counts
+}
+
+// Counting a lot's faulty descendants is enough to tell whether it leads to all of the faulty lots.
+proof fn count_is_full(lots: [Lot], from: Int, end: Int) {
+  require 0 <= end <= lots.size, from >= 0
+  decreases end
+
+  spec others = lots[..end].count(lot => lot.mark == :faulty)
+    - Int(from < end and is_marked(lots, from, :faulty))
+  claim 0 <= descendant_count(lots, from, :faulty, end) <= others
+  claim (descendant_count(lots, from, :faulty, end) == others) == every to in 0..end {
+    if lots[to].mark == :faulty { leads_to(lots, from, to) }
+  }
+
+  claim (others > 0) == any to in 0..end { lots[to].mark == :faulty and to != from }
+  if end > 0 { count_is_full(lots, from, end - 1) }
+}
+
+// What's known of one lot. The counts are of its descendants.
+pub data Finding { faulty_count: Int, good_count: Int, is_suspect: Bool }
+
+// Returns a finding for each lot.
+pub fn findings(records: Mill) -> List<Finding> {
+  spec lots = records.lots
+  claim result.size == lots.size
+  claim every lot, found in result {
+    found.good_count == descendant_count(lots, lot, :good, lots.size)
+      and found.faulty_count == descendant_count(lots, lot, :faulty, lots.size)
+  }
+
+  claim every lot, found in result { found.is_suspect == is_common_source(lots, lot) }
+
+  complaints = records.count_marked(:faulty)
+  faulty = descendant_counts(records, :faulty)
+  good = descendant_counts(records, :good)
+  var found = List<Finding>()
+  for index, lot in records.lots {
+    invariant found.size == index
+    invariant every i in 0..index {
+      found[i].faulty_count == faulty[i]
+        and found[i].good_count == good[i]
+        and found[i].is_suspect == is_common_source(lots, i)
+    }
+
+    proof count_is_full(lots, index, lots.size)
+    others = complaints - Int(lot.mark == :faulty)
+    is_suspect = others > 0 and faulty[index] == others
+    prove is_suspect == is_common_source(lots, index)
+    found.push(Finding { faulty_count: faulty[index], good_count: good[index], is_suspect })
+  }
+
+  found
+}
+
+// The suspects, likeliest first. Good yarn speaks for a lot, so the fewer good descendants it has,
+// the likelier it is. Among equals, a later stage is nearer to the complaints, and comes first.
+pub fn ranked_suspects(records: Mill, found: [Finding]) -> List<Size> {
+  require found.size == records.lots.size
+  claim every lot in result { lot < found.size and found[lot].is_suspect }
+  claim every lot in 0..found.size {
+    if found[lot].is_suspect { result.has(lot) }
+  }
+
+  records.indexes()
+    .filter(lot => found[lot].is_suspect)
+    .sorted_by(lot => (found[lot].good_count, -records.lots[lot].stage, records.lots[lot].name[..]))
+}
