@@ -7,6 +7,11 @@ import ./records { BadRecord }
 import ./report
 
 // Follows yarn complaints back through a spinning mill's lots.
+type Command =
+  | suspects(Options)  // list the sources that are common to the complaints
+
+Command is cli.Cli
+
 data Options {
   lots: cli.File,       // a CSV file with the columns lot, stage and result
   transfers: cli.File,  // a CSV file with the columns from and to
@@ -50,16 +55,17 @@ fn load(options: Options) -> Mill {
   }
 }
 
-fn run(options: Options) {
-  output = "{report.summary(load(options))}\n"
+fn run(command: Command) {
+  :suspects(options) = command
+  output = report.text(load(options))
   io.with_stdout(add => add(output)) catch e {
     fail Stop { exit_code: output_lost, message: "{e.unquoted()}" }
   }
 }
 
 fn main() -> u8 {
-  options = cli.read<Options>("staircase") catch e { return cli.report(e) }
-  run(options) catch stop {
+  command = cli.read<Command>("staircase") catch e { return cli.report(e) }
+  run(command) catch stop {
     return io.report(stop.exit_code, "staircase: {system.unquoted_line(stop.message)}")
   }
 

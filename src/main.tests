@@ -34,11 +34,19 @@ fn refusal(exit_code: u8, message: Str) -> CommandResult {
   CommandResult { exit_code, stderr: "staircase: {message}\n" }
 }
 
-test "the records are summed up" with scenarios {
+test "the suspects are listed, likeliest first" with scenarios {
+  expected = """
+    8 lots in 3 stages, and 8 transfers. Marked: 2 faulty, 1 good.
+    2 common suspects. Each leads to every faulty lot. The fewer good descendants, the likelier.
+
+    lot  stage  faulty lots  good descendants
+    B1   bale        2 of 2                 0
+    B2   bale        2 of 2                 1
+
+    """
+
   with_records(() => {
-    expect run_command("lots.csv transfers.csv") == CommandResult {
-      stdout: "8 lots in 3 stages, and 8 transfers. Marked: 2 faulty, 1 good.\n",
-    }
+    expect run_command("suspects lots.csv transfers.csv") == CommandResult { stdout: expected }
   })
 }
 
@@ -46,12 +54,13 @@ test "a refusal says where the mistake is" with scenarios {
   with_records(() => {
     write_file("typo.csv", "from,to\nB1,M9\n")
     write_file("loop.csv", "from,to\nB1,M1\nM1,B1\n")
-    expect run_command("lots.csv typo.csv")
+    expect run_command("suspects lots.csv typo.csv")
       == refusal(1, "typo.csv: line 2: \"M9\" isn't in the list of lots")
-    expect run_command("typo.csv transfers.csv")
+    expect run_command("suspects typo.csv transfers.csv")
       == refusal(1, "typo.csv: line 1: there's no column called \"lot\"")
-    expect run_command("lots.csv loop.csv")
+    expect run_command("suspects lots.csv loop.csv")
       == refusal(1, "loop.csv: a lot can't go into itself: M1 > B1 > M1")
-    expect run_command("lots.csv gone.csv") == refusal(2, "gone.csv: no such file or folder")
+    expect run_command("suspects lots.csv gone.csv")
+      == refusal(2, "gone.csv: no such file or folder")
   })
 }

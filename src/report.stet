@@ -1,5 +1,12 @@
 // The findings in words.
+import unicode
 import ./mill { Mill }
+import ./tracing { Finding }
+
+// A conclusion, and the lots that it's about, likeliest first.
+pub data Verdict { headline: Text, advice: Text, lots: List<Size> = [] }
+
+pub const column_titles: List<Text> = ["lot", "stage", "faulty lots", "good descendants"]
 
 pub fn summary(records: Mill) -> Text {
   lots = records.lots.size.with_noun("lot", "lots")
@@ -8,4 +15,51 @@ pub fn summary(records: Mill) -> Text {
   faulty = records.count_marked(:faulty).with_commas()
   good = records.count_marked(:good).with_commas()
   "{lots} in {stages}, and {transfers}. Marked: {faulty} faulty, {good} good."
+}
+
+pub fn verdict(records: Mill, found: [Finding]) -> Verdict {
+  if records.count_marked(:faulty) == 0 {
+    return Verdict { headline: "No complaints", advice: "Mark a lot as faulty to follow it back." }
+  }
+
+  suspects = tracing.ranked_suspects(records, found)
+  if not suspects.is_empty() {
+    return Verdict {
+      headline: suspects.size.with_noun("common suspect", "common suspects"),
+      advice: "Each leads to every faulty lot. The fewer good descendants, the likelier.",
+      lots: suspects,
+    }
+  }
+
+  lots = tracing.near_misses(records, found)
+  advice = if lots.is_empty() {
+    "No source is recorded for any faulty lot."
+  } else {
+    "No source leads to every faulty lot. These lead to the most."
+  }
+
+  Verdict { headline: "No common suspect", advice, lots }
+}
+
+// A lot's entries under `column_titles`.
+pub fn row(records: Mill, found: [Finding], index: Size, complaints: Int) -> List<Text> {
+  lot = records.lots[index]
+  [
+    copy lot.name,
+    copy records.stages[lot.stage],
+    "{tracing.complaints_explained(lot, found[index]).with_commas()} of {complaints.with_commas()}",
+    found[index].good_count.with_commas(),
+  ]
+}
+
+pub fn text(records: Mill) -> Text {
+  found = tracing.findings(records)
+  Verdict { headline, advice, lots } = verdict(records, found)
+  opening = "{summary(records)}\n{headline}. {advice}\n"
+  if lots.is_empty() { return opening }
+
+  complaints = records.count_marked(:faulty)
+  var rows: List<List<Text>> = [column_titles]
+  for lot in lots { rows.push(row(records, found, lot, complaints)) }
+  "{opening}\n{unicode.format_table(rows, [:left, :left, :right, :right])}"
 }

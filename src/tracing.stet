@@ -162,8 +162,14 @@ pub fn findings(records: Mill) -> List<Finding> {
   found
 }
 
-// The suspects, likeliest first. Good yarn speaks for a lot, so the fewer good descendants it has,
-// the likelier it is. Among equals, a later stage is nearer to the complaints, and comes first.
+// Good yarn speaks for a lot, so the fewer good descendants it has, the likelier it is. Among
+// equals, a later stage is nearer to the complaints, and comes first.
+fn likeliest_first(records: Mill, found: [Finding], lots: [Size]) -> List<Size> {
+  lots.sorted_by(
+    lot => (found[lot].good_count, -records.lots[lot].stage, records.lots[lot].name[..])
+  )
+}
+
 pub fn ranked_suspects(records: Mill, found: [Finding]) -> List<Size> {
   require found.size == records.lots.size
   claim every lot in result { lot < found.size and found[lot].is_suspect }
@@ -171,7 +177,19 @@ pub fn ranked_suspects(records: Mill, found: [Finding]) -> List<Size> {
     if found[lot].is_suspect { result.has(lot) }
   }
 
-  records.indexes()
-    .filter(lot => found[lot].is_suspect)
-    .sorted_by(lot => (found[lot].good_count, -records.lots[lot].stage, records.lots[lot].name[..]))
+  likeliest_first(records, found, records.indexes().filter(lot => found[lot].is_suspect))
+}
+
+// How many complaints a fault in this lot would account for, including one about the lot itself.
+pub fn complaints_explained(lot: Lot, found: Finding) -> Int {
+  found.faulty_count + Int(lot.mark == :faulty)
+}
+
+// The sources that account for the most complaints, for when none accounts for all.
+pub fn near_misses(records: Mill, found: [Finding]) -> List<Size> {
+  sources = records.indexes().filter(lot => found[lot].faulty_count > 0)
+  most =
+    sources.map(lot => complaints_explained(records.lots[lot], found[lot])).max() else return []
+  nearest = sources.filter(lot => complaints_explained(records.lots[lot], found[lot]) == most)
+  likeliest_first(records, found, nearest)
 }

@@ -4,4 +4,4 @@ set -eu
 
 printf 'lot,stage,result\nB1,bale,\nY1,yarn,faulty\n' > lots.csv
 printf 'from,to\nB1,Y1\n' > transfers.csv
-"$PROGRAM" lots.csv transfers.csv | grep -qF '2 lots in 2 stages, and 1 transfer.'
+"$PROGRAM" suspects lots.csv transfers.csv | grep -qF '1 common suspect.'

@@ -1,0 +1,41 @@
+import ./helpers { mill_of }
+
+test "without a complaint there's nothing to follow" {
+  expect text(mill_of("B:bale Y:yarn:good", "B>Y")) == """
+    2 lots in 2 stages, and 1 transfer. Marked: 0 faulty, 1 good.
+    No complaints. Mark a lot as faulty to follow it back.
+
+    """
+}
+
+test "a complaint may have no recorded source" {
+  expect text(mill_of("Y:yarn:faulty", "")) == """
+    1 lot in 1 stage, and 0 transfers. Marked: 1 faulty, 0 good.
+    No common suspect. No source is recorded for any faulty lot.
+
+    """
+}
+
+test "without a common suspect, the nearest misses are listed as such" {
+  lots = "A:bale B:bale C:bale F1:yarn:faulty F2:yarn:faulty F3:yarn:faulty G:yarn:good"
+  expect text(mill_of(lots, "A>F1 A>F2 A>G B>F2 B>F3 C>F1")) == """
+    7 lots in 2 stages, and 6 transfers. Marked: 3 faulty, 1 good.
+    No common suspect. No source leads to every faulty lot. These lead to the most.
+
+    lot  stage  faulty lots  good descendants
+    B    bale        2 of 3                 0
+    A    bale        2 of 3                 1
+
+    """
+}
+
+test "a faulty suspect accounts for its own complaint" {
+  expect text(mill_of("Y:yarn:faulty C:cone:faulty", "Y>C")) == """
+    2 lots in 2 stages, and 1 transfer. Marked: 2 faulty, 0 good.
+    1 common suspect. Each leads to every faulty lot. The fewer good descendants, the likelier.
+
+    lot  stage  faulty lots  good descendants
+    Y    yarn        2 of 2                 0
+
+    """
+}
