@@ -1,0 +1,134 @@
+// These tests read the SVG as a person would: by what each cell lines up with.
+import ./helpers { Sample, mill_of }
+
+data Shape { classes: List<Text>, at: Rectangle }
+
+// A lot's name, and the box behind it.
+data Label { name: Text, plate: Shape, is_row: Bool, is_reference: Bool }
+
+data Seen { page: Rectangle, labels: List<Label>, cells: List<Shape> }
+
+fn attribute(line: Str, name: Str) -> Str {
+  (_, rest) = line.cut_text(" {name}='")
+  (rest else panic("no {name} in {line}")).cut('\'').0
+}
+
+fn number(line: Str, name: Str) -> Int { attribute(line, name).to_int() else panic("not a number") }
+
+fn shape(line: Str) -> Shape {
+  at = Rectangle {
+    x: number(line, "x"),
+    y: number(line, "y"),
+    width: number(line, "width"),
+    height: number(line, "height"),
+  }
+
+  Shape { classes: attribute(line, "class").words().map(word => "{word}"), at }
+}
+
+fn look_at(picture: Str) -> Seen {
+  lines = picture.lines()
+  page = Rectangle {
+    x: 0,
+    y: 0,
+    width: number(lines[0], "width"),
+    height: number(lines[0], "height"),
+  }
+
+  var seen = Seen { page, labels: [], cells: [] }
+  for at, line in lines {
+    if line.starts_with("<rect class='cell") { seen.cells.push(shape(line)) }
+    if line.starts_with("<text class='name") {
+      plate = shape(lines[at - 1])
+      expect overlap(plate.at, Rectangle {
+        x: number(line, "x"),
+        y: number(line, "y"),
+        width: 1,
+        height: 1,
+      })
+
+      seen.labels.push(Label {
+        name: line.trim_suffix("</text>").cut('>').1 else panic("a tag ends"),
+        plate,
+        is_row: not line.contains("rotate"),
+        is_reference: line.contains("borrowed"),
+      })
+    }
+  }
+
+  seen
+}
+
+fn overlap(a: Rectangle, b: Rectangle) -> Bool {
+  a.x < b.x + b.width and b.x < a.x + a.width and a.y < b.y + b.height and b.y < a.y + a.height
+}
+
+// The one name in this cell's row, or in its column, anywhere on the page.
+fn Seen.in_line_with(self, cell: Rectangle, is_row: Bool) -> Label {
+  line = if is_row {
+    Rectangle { ..cell, x: 0, width: @page.width }
+  } else {
+    Rectangle { ..cell, y: 0, height: @page.height }
+  }
+
+  found = @labels.filter(label => overlap(label.plate.at, line))
+  expect found.size == 1 and found[0].is_row == is_row
+  found[0]
+}
+
+// Material flows right and down, so a cell's source is the name to its left or above it.
+fn Seen.ends_of(self, cell: Shape) -> (Label, Label) {
+  row = @in_line_with(cell.at, true)
+  column = @in_line_with(cell.at, false)
+  expect (row.plate.at.x < cell.at.x) != (column.plate.at.y < cell.at.y)
+  if row.plate.at.x < cell.at.x { (row, column) } else { (column, row) }
+}
+
+test "each transfer is one cell, in line with the names of its two lots" (sample: Sample) {
+  seen = look_at(draw(sample.mill()))
+  shown = seen.cells.map(cell => {
+    (from, to) = seen.ends_of(cell)
+    "{from.name}>{to.name}"
+  })
+
+  recorded = Set.of(sample.transfers()).map(((from, to)) => "L{from}>L{to}")
+  expect shown.sorted() == recorded.sorted()
+}
+
+test "a lot has one lane for both of its grids, and any other is a reference" (sample: Sample) {
+  seen = look_at(draw(sample.mill()))
+  own = seen.labels.filter(label => not label.is_reference).map(label => copy label.name)
+  expect own.sorted() == List.filled_by(10, lot => "L{lot}")
+
+  var stages = List<Int>()
+  for row in 0..10 {
+    stages.push_unique(sample.stages[(row + sample.first_listed) % 10])
+  }
+
+  step = Map.of(
+    List.filled_by(10, lot => lot),
+    lot => ("L{lot}", stages.find(sample.stages[lot]) else panic("it's listed")),
+  )
+  for cell in seen.cells {
+    (from, to) = seen.ends_of(cell)
+    expect not to.is_reference
+    expect from.is_reference == (step[from.name] + 1 != step[to.name])
+    expect cell.classes.has("reference") == from.is_reference
+  }
+}
+
+test "names and cells are on the page, and don't cover each other" (sample: Sample) {
+  seen = look_at(draw(sample.mill()))
+  boxes = seen.cells.map(cell => cell.at) + seen.labels.map(label => label.plate.at)
+  for at, box in boxes {
+    expect box.x >= 0 and box.y >= 0
+    expect box.x + box.width <= seen.page.width and box.y + box.height <= seen.page.height
+    expect not boxes[..at].any(other => overlap(box, other))
+  }
+}
+
+test "a name can't put markup in the picture" {
+  picture = draw(mill_of("<script&:<b> Y:yarn:faulty", "<script&>Y"))
+  expect picture.contains("&lt;script&amp;")
+  expect not picture.contains("<script") and not picture.contains("<b>")
+}
