@@ -3,11 +3,13 @@ import cli
 import io
 import system
 import ./mill { Loop, Mill }
+import ./picture
 import ./records { BadRecord }
 import ./report
 
 // Follows yarn complaints back through a spinning mill's lots.
 type Command =
+  | draw(Options)      // draw the staircase as SVG
   | suspects(Options)  // list the sources that are common to the complaints
 
 Command is cli.Cli
@@ -15,9 +17,12 @@ Command is cli.Cli
 data Options {
   lots: cli.File,       // a CSV file with the columns lot, stage and result
   transfers: cli.File,  // a CSV file with the columns from and to
+  out: cli.File?,       // save to this file, and print nothing
 }
 
-Options is cli.Cli { lots as "LOTS", transfers as "TRANSFERS" }
+Options is cli.Cli {
+  lots as "LOTS", transfers as "TRANSFERS", out as "-o --out FILE"
+}
 
 // A run that can't go on, with the message for the user.
 data Stop { exit_code: u8, message: Text }
@@ -26,15 +31,15 @@ const bad_records: u8 = 1
 const cannot_start: u8 = 2
 const output_lost: u8 = 3
 
-fn read_file(file: cli.File) -> Text {
+fn read_input(file: cli.File) -> Text {
   io.read_text(file.path()) catch e {
     fail Stop { exit_code: cannot_start, message: "{e.unquoted()}" }
   }
 }
 
 fn load(options: Options) -> Mill {
-  lots_csv = read_file(options.lots)
-  transfers_csv = read_file(options.transfers)
+  lots_csv = read_input(options.lots)
+  transfers_csv = read_input(options.transfers)
   records.read(lots_csv, transfers_csv) catch e {
     message = match e {
       BadRecord(bad) => {
@@ -55,11 +60,27 @@ fn load(options: Options) -> Mill {
   }
 }
 
-fn run(command: Command) {
-  :suspects(options) = command
-  output = report.text(load(options))
-  io.with_stdout(add => add(output)) catch e {
+fn replaces_records(out: cli.File, options: Options) -> Bool {
+  io.is_same_file(out.path(), options.lots.path())
+    or io.is_same_file(out.path(), options.transfers.path())
+}
+
+fn deliver(output: Str, options: Options) {
+  {
+    if options.out is some(out) and replaces_records(out, options) {
+      fail Stop { exit_code: cannot_start, message: "{out}: the output would replace the records" }
+    }
+
+    io.save_or_print(options.out?.path(), add => add(output))
+  } catch io.Error(e) {
     fail Stop { exit_code: output_lost, message: "{e.unquoted()}" }
+  }
+}
+
+fn run(command: Command) {
+  match command {
+    :draw(options) => deliver(picture.draw(load(options)), options)
+    :suspects(options) => deliver(report.text(load(options)), options)
   }
 }
 

@@ -1,5 +1,5 @@
 // These tests run the real main on a simulated machine.
-import server/scenarios { CommandResult, run_command, write_file }
+import server/scenarios { CommandResult, read_file, run_command, write_file }
 
 const lots_csv = """
   lot,stage,result
@@ -62,5 +62,31 @@ test "a refusal says where the mistake is" with scenarios {
       == refusal(1, "loop.csv: a lot can't go into itself: M1 > B1 > M1")
     expect run_command("suspects lots.csv gone.csv")
       == refusal(2, "gone.csv: no such file or folder")
+  })
+}
+
+test "the picture is printed or saved" with scenarios {
+  with_records(() => {
+    printed = run_command("draw lots.csv transfers.csv").stdout
+    expect printed.starts_with("<svg ") and printed.count("<rect class='cell") == 8
+    expect run_command("draw lots.csv transfers.csv -o mill.svg") == CommandResult {}
+    expect read_file("mill.svg") == printed
+  })
+}
+
+test "the output never replaces the records" with scenarios {
+  out = each("lots.csv", "./transfers.csv")
+  with_records(() => {
+    expect run_command("{each("draw", "suspects")} lots.csv transfers.csv -o {out}")
+      == refusal(2, "{out}: the output would replace the records")
+    expect read_file("lots.csv") == lots_csv and read_file("transfers.csv") == transfers_csv
+  })
+}
+
+test "bad records leave an earlier picture alone" with scenarios {
+  with_records(() => {
+    write_file("mill.svg", "earlier")
+    expect run_command("draw lots.csv lots.csv -o mill.svg").exit_code == 1
+    expect read_file("mill.svg") == "earlier"
   })
 }
