@@ -3,6 +3,7 @@ import markup
 import ./geometry { Band, Rectangle, Span }
 import ./layout { Grid }
 import ./mill { Mill }
+import ./ordering
 import ./report
 import ./svg
 
@@ -14,7 +15,7 @@ const tab_width = 18
 const stage_colors = 6  // as in style.html
 
 pub fn draw(records: Mill) -> Text {
-  grids = layout.grids(records, List.filled(records.lots.size, 0))
+  grids = layout.grids(records, ordering.ranks(records))
   bands = geometry.bands(grids, margin, staircase_top, (number, lots) => {
     name_length(records, number, lots)
   })

@@ -1,0 +1,62 @@
+import random
+import ./helpers { Sample, mill_of }
+
+// Blend n takes `bales_each` bales from number `n * step` on, and feeds three yarns of its own.
+// Both files are shuffled.
+fn shuffled_mill(seed: u64, blends: Int, bales_each: Int, step: Int) -> Mill {
+  var rng = random.new(seed), transfers = List<Text>()
+  var bales = List.filled_by((blends - 1) * step + bales_each, n => "B{n}:bale")
+  var mixes = List.filled_by(blends, n => "M{n}:blend")
+  var yarns = List.filled_by(3 * blends, n => "Y{n}:yarn")
+  for blend in 0..blends {
+    for n in 0..bales_each { transfers.push("B{blend * step + n}>M{blend}") }
+    for n in 0..3 { transfers.push("M{blend}>Y{3 * blend + n}") }
+  }
+
+  rng.shuffle(edit bales)
+  rng.shuffle(edit mixes)
+  rng.shuffle(edit yarns)
+  rng.shuffle(edit transfers)
+  mill_of((bales + mixes + yarns).join(" "), transfers.join(" "))
+}
+
+// Whether the cells in each row and each column of each grid make one unbroken run.
+fn has_solid_blocks(records: Mill) -> Bool {
+  position = ranks(records)
+  records.indexes().all(lot => {
+    fed = records.indexes().filter(other => records.lots[other].sources.has(lot))
+    is_run(records.lots[lot].sources.map(source => position[source]))
+      and is_run(fed.map(other => position[other]))
+  })
+}
+
+fn is_run(positions: [Int]) -> Bool {
+  sorted = positions.sorted()
+  every i in 1..sorted.size { sorted[i] == sorted[i - 1] + 1 }
+}
+
+test "separate blends become separate blocks" (seed: u64) {
+  expect has_solid_blocks(shuffled_mill(seed, 4, 6, 6))
+}
+
+test "blends that carry bales over become one band" (seed: u64) {
+  expect has_solid_blocks(shuffled_mill(seed, 8, 6, 2))
+}
+
+test "a long season of blends isn't folded" {
+  expect has_solid_blocks(shuffled_mill(each(1, 2, 3), 60, 36, 8))
+}
+
+test "lots that feed nothing go last" {
+  expect ranks(mill_of("A:bale B:bale M:blend", "B>M")) == [1, 0, 0]
+}
+
+test "each stage's positions count up from 0" (sample: Sample) {
+  records = sample.mill()
+  position = ranks(records)
+  for stage in 0..records.stages.size {
+    used =
+      records.indexes().filter(lot => records.lots[lot].stage == stage).map(lot => position[lot])
+    expect used.sorted() == List.filled_by(used.size, n => n)
+  }
+}
