@@ -1,11 +1,13 @@
 // Draws the staircase as SVG.
 import markup
 import ./geometry { Band, Rectangle, Span }
+import ./highlights { Highlight }
 import ./layout { Grid }
 import ./mill { Mill }
 import ./ordering
 import ./report
 import ./svg
+import ./tracing { Finding }
 
 const title = "Cotton lot staircase"
 const margin = 24
@@ -14,22 +16,30 @@ const name_padding = 6
 const tab_width = 18
 const stage_colors = 6  // as in style.html
 
+// The records, and what's been found out about each lot.
+data Subject { records: Mill, found: List<Finding>, highlights: List<Highlight> }
+
 pub fn draw(records: Mill) -> Text {
+  found = tracing.findings(records)
+  subject = Subject { records, found, highlights: highlights.of_lots(records, found) }
   grids = layout.grids(records, ordering.ranks(records))
   bands = geometry.bands(grids, margin, staircase_top, (number, lots) => {
-    name_length(records, number, lots)
+    name_length(subject, number, lots)
   })
 
   summary = report.summary(records)
   var shapes: List<Html> = [svg.text("title", margin, 40, title), svg.text("", margin, 60, summary)]
   for number, grid in grids {
-    add_grid(edit shapes, bands[number], bands[number + 1])
-    add_cells(edit shapes, records, grid, bands[number], bands[number + 1])
+    (sources, targets) = (bands[number], bands[number + 1])
+    add_grid(edit shapes, sources, targets)
+    add_routes(edit shapes, subject, sources, sources.lots.size, targets.own_lanes())
+    add_routes(edit shapes, subject, targets, targets.first_reference, sources.all_lanes())
+    add_cells(edit shapes, subject, grid, sources, targets)
   }
 
   for number, band in bands {
     if number > 0 { add_stage_tab(edit shapes, records, number - 1, band) }
-    for position in 0..band.lots.size { add_name(edit shapes, records, band, position) }
+    for position in 0..band.lots.size { add_name(edit shapes, subject, band, position) }
   }
 
   last = bands[bands.size - 1]
@@ -38,10 +48,24 @@ pub fn draw(records: Mill) -> Text {
   svg.document(width + margin, corner.bottom() + margin, title, shapes)
 }
 
-fn name_length(records: Mill, band_number: Int, lots: [Size]) -> Int {
-  longest = lots.map(lot => svg.text_length(records.lots[lot].name)).max() else return 0
-  heading = if band_number > 0 { svg.text_length(records.stages[band_number - 1]) } else { 0 }
-  max(longest, heading) + 2 * name_padding
+fn name_length(subject: Subject, band_number: Int, lots: [Size]) -> Int {
+  longest = lots.map(lot => svg.text_length(caption(subject, lot))).max() else return 0
+  heading = if band_number > 0 { subject.records.stages[band_number - 1] } else { "" }
+  max(longest, svg.text_length(heading)) + 2 * name_padding
+}
+
+// A lot's name, with its mark, and with its count of good descendants if it's a suspect.
+fn caption(subject: Subject, index: Size) -> Text {
+  lot = subject.records.lots[index]
+  found = subject.found[index]
+  mark = match lot.mark {
+    :unmarked => ""
+    :good => " ✓"
+    :faulty => " ✗"
+  }
+
+  count = if found.is_suspect { " · {found.good_count.with_commas()} good" } else { "" }
+  "{lot.name}{mark}{count}"
 }
 
 // The background of the grid where two bands cross, with a hairline between its lanes.
@@ -66,15 +90,26 @@ fn add_guides(edit shapes: List<Html>, band: Band, lane_count: Int, along: Span)
   }
 }
 
-fn add_cells(edit shapes: List<Html>, records: Mill, grid: Grid, sources: Band, targets: Band) {
+// Tints the lanes that suspect material took, for the eye to follow from one grid to the next.
+fn add_routes(edit shapes: List<Html>, subject: Subject, band: Band, lane_count: Int, along: Span) {
+  for position in 0..lane_count {
+    route = subject.highlights[band.lots[position]].route
+    if route.is_suspicious() {
+      shapes.push(svg.rectangle("route {route.name}", band.rectangle(band.lane(position), along)))
+    }
+  }
+}
+
+fn add_cells(edit shapes: List<Html>, subject: Subject, grid: Grid, sources: Band, targets: Band) {
+  lots = subject.records.lots
   for target, cells in grid.cells {
     for source in cells {
-      from = records.lots[grid.sources[source]]
-      to = records.lots[grid.targets[target]]
+      (from, to) = (grid.sources[source], grid.targets[target])
       at = sources.rectangle(sources.lane(source), targets.lane(target))
+      emphasis = highlights.of_transfer(subject.highlights[from], subject.highlights[to])
       is_reference = source >= grid.first_reference
-      class = if is_reference { "cell reference" } else { "cell" }
-      shapes.push(svg.mark(class, at, is_reference, "{from.name} went into {to.name}"))
+      class = "cell {emphasis.name}{if is_reference { " reference" } else { "" }}"
+      shapes.push(svg.mark(class, at, is_reference, "{lots[from].name} went into {lots[to].name}"))
     }
   }
 }
@@ -89,12 +124,22 @@ fn add_stage_tab(edit shapes: List<Html>, records: Mill, stage: Int, band: Band)
   shapes.push(text_on(plate, band, "stage-name", records.stages[stage]))
 }
 
-fn add_name(edit shapes: List<Html>, records: Mill, band: Band, position: Int) {
-  lot = records.lots[band.lots[position]]
+fn add_name(edit shapes: List<Html>, subject: Subject, band: Band, position: Int) {
+  index = band.lots[position]
+  lot = subject.records.lots[index]
+  blame = subject.highlights[index].blame
+  (color, ink) = if blame.is_suspicious() {
+    ("{blame.name}", "on-{blame.name}")
+  } else if lot.mark != :unmarked {
+    ("{lot.mark.name}", "on-{lot.mark.name}")
+  } else {
+    ("pale {stage_class(lot.stage)}", "on-pale")
+  }
+
   plate = plate_in(band, band.lane(position))
-  class = if position >= band.first_reference { "name borrowed" } else { "name" }
-  shapes.push(svg.rectangle("plate {stage_class(lot.stage)}", plate))
-  shapes.push(text_on(plate, band, class, lot.name))
+  borrowed = if position >= band.first_reference { " borrowed" } else { "" }
+  shapes.push(svg.rectangle("plate {color}", plate))
+  shapes.push(text_on(plate, band, "name {ink}{borrowed}", caption(subject, index)))
 }
 
 // The box behind a name, which leaves a little room around it.

@@ -4,7 +4,7 @@ import ./helpers { Sample, mill_of }
 data Shape { classes: List<Text>, at: Rectangle }
 
 // A lot's name, and the box behind it.
-data Label { name: Text, plate: Shape, is_row: Bool, is_reference: Bool }
+data Label { name: Text, caption: Text, plate: Shape, is_row: Bool, is_reference: Bool }
 
 data Seen { page: Rectangle, labels: List<Label>, cells: List<Shape> }
 
@@ -47,8 +47,10 @@ fn look_at(picture: Str) -> Seen {
         height: 1,
       })
 
+      caption = line.trim_suffix("</text>").cut('>').1 else panic("a tag ends")
       seen.labels.push(Label {
-        name: line.trim_suffix("</text>").cut('>').1 else panic("a tag ends"),
+        name: caption.cut(' ').0,
+        caption,
         plate,
         is_row: not line.contains("rotate"),
         is_reference: line.contains("borrowed"),
@@ -131,4 +133,73 @@ test "a name can't put markup in the picture" {
   picture = draw(mill_of("<script&:<b> Y:yarn:faulty", "<script&>Y"))
   expect picture.contains("&lt;script&amp;")
   expect not picture.contains("<script") and not picture.contains("<b>")
+}
+
+fn number_of(label: Label) -> Int { label.name[1..].to_int() else panic("names are L0 to L9") }
+
+fn good_count(sample: Sample, lot: Int) -> Int {
+  sample.marked(:good).count(to => sample.descends(lot, to))
+}
+
+// The class that the spec's words give to a lot's name, if it's a suspect.
+fn blame_class(sample: Sample, lot: Int) -> Str? {
+  if not sample.is_suspect(lot) { return none }
+  is_beaten = any other in 0..10 {
+    sample.is_suspect(other) and good_count(sample, other) < good_count(sample, lot)
+  }
+
+  if is_beaten { "suspect" } else { "likeliest" }
+}
+
+test "just the suspects' names are highlighted, with their good descendants" (sample: Sample) {
+  for label in look_at(draw(sample.mill())).labels {
+    lot = number_of(label)
+    blamed = label.plate.classes.filter(class => class == "suspect" or class == "likeliest")
+    mark = match sample.marks[lot] {
+      :unmarked => ""
+      :good => " ✓"
+      :faulty => " ✗"
+    }
+
+    if blame_class(sample, lot) is some(class) {
+      expect blamed == [class]
+      expect label.caption == "L{lot}{mark} · {good_count(sample, lot)} good"
+    } else {
+      expect blamed.is_empty() and label.caption == "L{lot}{mark}"
+    }
+  }
+}
+
+test "a cell's color says which routes to the complaints it's on" (sample: Sample) {
+  seen = look_at(draw(sample.mill()))
+  for cell in seen.cells {
+    (source, target) = seen.ends_of(cell)
+    (from, to) = (number_of(source), number_of(target))
+    upstream =
+      List.filled_by(10, lot => lot).filter(lot => lot == from or sample.descends(lot, from))
+    expected = if not sample.marked(:faulty).any(lot => lot == to or sample.descends(to, lot)) {
+      "plain"
+    } else if upstream.any(lot => blame_class(sample, lot) == "likeliest") {
+      "likeliest"
+    } else if upstream.any(lot => sample.is_suspect(lot)) {
+      "suspect"
+    } else {
+      "involved"
+    }
+
+    expect cell.classes[1] == expected
+  }
+}
+
+test "routes from two suspects take the likelier one's color where they join" {
+  lots = "A:bale B:bale C:bale M:blend N:blend F1:yarn:faulty F2:yarn:faulty G:yarn:good"
+  seen = look_at(draw(mill_of(lots, "A>M B>M C>M A>N B>N B>G M>F1 N>F2")))
+  colors = seen.cells.map(cell => {
+    (from, to) = seen.ends_of(cell)
+    "{from.name}>{to.name} {cell.classes[1]}"
+  })
+
+  expect colors.sorted().join(", ")
+    == "A>M likeliest, A>N likeliest, B>G plain, B>M suspect, "
+      + "B>N suspect, C>M involved, M>F1 likeliest, N>F2 likeliest"
 }
