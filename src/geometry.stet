@@ -76,3 +76,16 @@ pub fn bands(
 
   placed
 }
+
+// The x coordinate from which the page is clear of the staircase, from its top down to `bottom`.
+pub fn clear_from(bands: [Band], bottom: Int) -> Int {
+  var right = 0
+  for band in bands {
+    // Each band of rows is a step of the staircase, which ends where the next band's columns do.
+    names = band.rectangle(band.all_lanes(), band.names)
+    if band.is_rows and names.y >= bottom { break }
+    right = max(right, names.right())
+  }
+
+  right
+}

@@ -5,6 +5,7 @@ import ./highlights { Highlight }
 import ./layout { Grid }
 import ./mill { Mill }
 import ./ordering
+import ./panel { Panel }
 import ./report
 import ./svg
 import ./tracing { Finding }
@@ -42,10 +43,16 @@ pub fn draw(records: Mill) -> Text {
     for position in 0..band.lots.size { add_name(edit shapes, subject, band, position) }
   }
 
+  aside = Panel(records, found, subject.highlights)
+  panel_top = staircase_top - tab_width
+  panel_bottom = panel_top + aside.height()
+  panel_left = geometry.clear_from(bands, panel_bottom + tab_width + margin) + margin
+  shapes.append(aside.shapes(panel_left, panel_top))
+
   last = bands[bands.size - 1]
   corner = last.rectangle(last.all_lanes(), last.names)
-  width = max(corner.right(), margin + max(svg.text_length(summary), 2 * svg.text_length(title)))
-  svg.document(width + margin, corner.bottom() + margin, title, shapes)
+  right = max(max(corner.right(), panel_left + aside.width()), margin + svg.text_length(summary))
+  svg.document(right + margin, max(corner.bottom(), panel_bottom) + margin, title, shapes)
 }
 
 fn name_length(subject: Subject, band_number: Int, lots: [Size]) -> Int {

@@ -203,3 +203,39 @@ test "routes from two suspects take the likelier one's color where they join" {
     == "A>M likeliest, A>N likeliest, B>G plain, B>M suspect, "
       + "B>N suspect, C>M involved, M>F1 likeliest, N>F2 likeliest"
 }
+
+// A mill with this many lots in each stage, all fed by the first lot of the stage before.
+fn mill_sized(sizes: [Int]) -> Mill {
+  var lots = "", transfers = ""
+  for stage, size in sizes {
+    for lot in 0..size {
+      lots.add("L{stage}.{lot}:s{stage} ")
+      if stage > 0 { transfers.add("L{stage - 1}.0>L{stage}.{lot} ") }
+    }
+  }
+
+  mill_of(lots, transfers)
+}
+
+type StageSize = Int where 1 <= it <= 25
+
+test "the panel is on the page, and covers nothing" (first: StageSize, rest: [StageSize?; 6]) {
+  picture = draw(mill_sized([Int(first)] + rest.filter_map(size => size.map(n => Int(n)))))
+  page = look_at(picture).page
+  drawn = picture.lines()
+    .filter(line => line.starts_with("<rect") and line.contains(" x="))
+    .map(line => shape(line))
+  at = drawn.find_where(found => found.classes == ["panel"]) else panic("there's a panel")
+  frame = drawn[at].at
+  expect frame.x + frame.width <= page.width and frame.y + frame.height <= page.height
+  expect not drawn[..at].any(other => overlap(frame, other.at))
+}
+
+test "the panel lists the likeliest suspects, and counts the rest" {
+  bales = List.filled_by(23, n => "B{n.zero_pad(2)}")
+  lots = bales.map(bale => "{bale}:bale ").join("") + "F:yarn:faulty G:yarn:good"
+  picture = draw(mill_of(lots, bales.map(bale => "{bale}>F ").join("") + "B00>G"))
+  expect picture.contains(">23 common suspects<") and picture.contains(">and 3 more,")
+  expect picture.contains(">B20  bale        1 of 1                 0<")
+  expect not picture.contains(">B00  bale")
+}

@@ -6,8 +6,6 @@ import ./tracing { Finding }
 // A conclusion, and the lots that it's about, likeliest first.
 pub data Verdict { headline: Text, advice: Text, lots: List<Size> = [] }
 
-pub const column_titles: List<Text> = ["lot", "stage", "faulty lots", "good descendants"]
-
 pub fn summary(records: Mill) -> Text {
   lots = records.lots.size.with_noun("lot", "lots")
   stages = records.stages.size.with_noun("stage", "stages")
@@ -41,25 +39,26 @@ pub fn verdict(records: Mill, found: [Finding]) -> Verdict {
   Verdict { headline: "No common suspect", advice, lots }
 }
 
-// A lot's entries under `column_titles`.
-pub fn row(records: Mill, found: [Finding], index: Size, complaints: Int) -> List<Text> {
-  lot = records.lots[index]
-  [
-    copy lot.name,
-    copy records.stages[lot.stage],
-    "{tracing.complaints_explained(lot, found[index]).with_commas()} of {complaints.with_commas()}",
-    found[index].good_count.with_commas(),
-  ]
+// A line of titles and then a line for each of `lots`, in columns.
+pub fn lot_table(records: Mill, found: [Finding], lots: [Size]) -> Text {
+  complaints = records.count_marked(:faulty).with_commas()
+  var rows: List<List<Text>> = [["lot", "stage", "faulty lots", "good descendants"]]
+  for index in lots {
+    lot = records.lots[index]
+    rows.push([
+      lot.name,
+      records.stages[lot.stage],
+      "{tracing.complaints_explained(lot, found[index]).with_commas()} of {complaints}",
+      found[index].good_count.with_commas(),
+    ])
+  }
+
+  unicode.format_table(rows, [:left, :left, :right, :right])
 }
 
 pub fn text(records: Mill) -> Text {
   found = tracing.findings(records)
   Verdict { headline, advice, lots } = verdict(records, found)
   opening = "{summary(records)}\n{headline}. {advice}\n"
-  if lots.is_empty() { return opening }
-
-  complaints = records.count_marked(:faulty)
-  var rows: List<List<Text>> = [column_titles]
-  for lot in lots { rows.push(row(records, found, lot, complaints)) }
-  "{opening}\n{unicode.format_table(rows, [:left, :left, :right, :right])}"
+  if lots.is_empty() { opening } else { "{opening}\n{lot_table(records, found, lots)}" }
 }

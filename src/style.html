@@ -1,7 +1,10 @@
 <style>
-text { font: 11px "DejaVu Sans Mono", Menlo, Consolas, monospace; fill: #27303b }
+text { font: 11px "DejaVu Sans Mono", Menlo, Consolas, monospace; fill: #27303b; white-space: pre }
 .page { fill: #fffefb }
 .title { font-size: 20px; font-weight: bold }
+.heading { font-size: 14px; font-weight: bold }
+.columns { fill: #66707d }
+.panel { fill: #fff; stroke: #d5d9df }
 .grid { fill: #f2f3f5 }
 .guide { fill: #fffefb }
 .plain { fill: #b3bdca }
