@@ -2,6 +2,7 @@
 import cli
 import io
 import system
+import unicode
 import ./mill { Loop, Mill }
 import ./picture
 import ./records { BadRecord }
@@ -18,10 +19,21 @@ data Options {
   lots: cli.File,       // a CSV file with the columns lot, stage and result
   transfers: cli.File,  // a CSV file with the columns from and to
   out: cli.File?,       // save to this file, and print nothing
+  stages: StageList?,   // the stages in order, as in bale,blend,yarn (default: as first listed)
 }
 
 Options is cli.Cli {
-  lots as "LOTS", transfers as "TRANSFERS", out as "-o --out FILE"
+  lots as "LOTS", transfers as "TRANSFERS", out as "-o --out FILE", stages as "--stages NAMES"
+}
+
+type StageList = Text
+  where has_distinct_stages(it), "should name each stage once, with commas between"
+
+fn stage_names(list: Str) -> List<Text> { list.split(',').map(name => "{unicode.trim(name)}") }
+
+fn has_distinct_stages(list: Str) -> Bool {
+  names = stage_names(list)
+  Set.of(names).size == names.size and not names.any(name => name.is_empty())
 }
 
 // A run that can't go on, with the message for the user.
@@ -40,7 +52,8 @@ fn read_input(file: cli.File) -> Text {
 fn load(options: Options) -> Mill {
   lots_csv = read_input(options.lots)
   transfers_csv = read_input(options.transfers)
-  records.read(lots_csv, transfers_csv) catch e {
+  stage_order = options.stages.map(list => stage_names(list)) else []
+  records.read(lots_csv, transfers_csv, stage_order) catch e {
     message = match e {
       BadRecord(bad) => {
         file = match bad.file {

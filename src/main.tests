@@ -90,3 +90,22 @@ test "bad records leave an earlier picture alone" with scenarios {
     expect read_file("mill.svg") == "earlier"
   })
 }
+
+test "--stages says which way the material flows" with scenarios {
+  with_records(() => {
+    write_file("sorted.csv", "lot,stage,result\nC,cone,faulty\nY,yarn,\n")
+    write_file("wound.csv", "from,to\nY,C\n")
+    expect run_command("draw sorted.csv wound.csv").stdout.contains("'cell likeliest reference'")
+    expect run_command("draw sorted.csv wound.csv --stages yarn,cone").stdout
+      .contains("'cell likeliest'")
+  })
+}
+
+test "--stages has to name each stage once" with scenarios {
+  with_records(() => {
+    expect run_command("draw lots.csv transfers.csv --stages bale,yarn")
+      == refusal(1, "lots.csv: line 5: \"blend\" isn't one of the stages that were given")
+    refused = run_command("draw lots.csv transfers.csv --stages bale,blend,yarn,{each("", "bale")}")
+    expect refused.exit_code == 2 and refused.stderr.contains("should name each stage once")
+  })
+}

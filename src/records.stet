@@ -12,6 +12,7 @@ pub type Problem =
   | unprintable(Text)
   | repeated_lot(Text)
   | unknown_result(Text)
+  | unknown_stage(Text)
   | unknown_lot(Text)
   | no_lots
 
@@ -25,17 +26,23 @@ pub fn Problem.message(self) -> Text {
     :unprintable(column) => "\"{column}\" has a line break or another control character in it"
     :repeated_lot(name) => "the lot \"{name}\" is listed twice"
     :unknown_result(word) => "a result is good, faulty or blank, and not \"{word}\""
+    :unknown_stage(name) => "\"{name}\" isn't one of the stages that were given"
     :unknown_lot(name) => "\"{name}\" isn't in the list of lots"
     :no_lots => "there are no lots below the header"
   }
 }
 
-pub fn read(lots_csv: Str, transfers_csv: Str) -> Mill {
+// If `stage_order` is empty, the stages come in the order that they're first listed.
+pub fn read(lots_csv: Str, transfers_csv: Str, stage_order: [Text] = []) -> Mill {
   var stages = Set<Text>(), names = Set<Text>(), lots = List<Lot>()
   each_row(:lots, lots_csv, ["lot", "stage", "result"], row => {
     name = name_in(row, "lot")
     if not names.add(name) { fail Problem.repeated_lot(name) }
     stage_name = name_in(row, "stage")
+    if not stage_order.is_empty() and not stage_order.has(stage_name) {
+      fail Problem.unknown_stage(stage_name)
+    }
+
     stages.add(stage_name)
     stage = stages.position(stage_name) else panic("the stage was just added")
     lots.push(Lot { name, stage, mark: mark_in(row) })
@@ -48,7 +55,15 @@ pub fn read(lots_csv: Str, transfers_csv: Str) -> Mill {
     lots[to].sources.push(from)
   })
 
-  Mill.of(stages.keys(), lots)
+  if stage_order.is_empty() { return Mill.of(stages.keys(), lots) }
+
+  // A stage with no lots is left out, or every transfer across it would be a reference.
+  ordered = Set.of(stage_order.filter(name => stages.has(name)))
+  for edit lot in lots {
+    lot.stage = ordered.position(stages.key_at(lot.stage)) else panic("each lot's stage was given")
+  }
+
+  Mill.of(ordered.keys(), lots)
 }
 
 // Passes each row to `handle`, and adds the file and the line to any problem.

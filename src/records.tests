@@ -14,6 +14,12 @@ test "stages come in the order that they're first listed" {
     == ["B1 0 unmarked", "Y1 1 good", "B2 0 unmarked", "Y2 1 faulty"]
 }
 
+test "stages may be given in another order, and one with no lots is left out" {
+  records = read("lot,stage,result\nY,yarn,\nB,bale,\n", "from,to\n", ["bale", "blend", "yarn"])
+  expect records.stages == ["bale", "yarn"]
+  expect records.lots.map(lot => "{lot.name} {lot.stage}") == ["Y 1", "B 0"]
+}
+
 test "a spreadsheet's export is read as it is" {
   records = read(
     "\u{feff}Stage; Lot ;Result;kg\r\nbale; B 1 ;;220,5\r\n;;;\r\nyarn;\"Y;1\";Faulty;90\r\n",
