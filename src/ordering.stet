@@ -64,6 +64,7 @@ fn first_order(records: Mill, links: Links) -> Order {
   var scouted = List.filled(records.lots.size, false)
   var placed = List.filled(records.lots.size, false)
   for family in linked.connected_components().to_lists().sorted_by(family => -family.size) {
+    // allow(slow-guard): the list of starts has one lot.
     far_end = linked.mark_reached(edit scouted, [family[0]], (_, _) => true).last()
       else panic("a family has a lot")
     for lot in linked.mark_reached(edit placed, [Int(far_end)], (_, _) => true) {

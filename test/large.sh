@@ -1,0 +1,40 @@
+#!/bin/sh
+# Runs a year of a busy mill through the built program: 47,036 lots and 162,000 transfers. Each
+# blend takes 48 bales, and shares 36 of them with the blend before it.
+set -eu
+
+awk 'BEGIN {
+  lots = "lots.csv"; transfers = "transfers.csv"; blends = 2000
+  print "lot,stage,result" > lots
+  print "from,to" > transfers
+  for (n = 0; n < blends * 12 + 36; n++) print "B" n ",bale," > lots
+  for (n = 0; n < blends; n++) {
+    print "M" n ",blend," > lots
+    for (i = 0; i < 48; i++) print "B" (n * 12 + i) ",M" n > transfers
+  }
+  for (n = 0; n < blends * 3; n++) {
+    print "S" n ",sliver," > lots
+    print "M" int(n / 3) ",S" n > transfers
+  }
+  for (n = 0; n < blends * 7.5; n++) {
+    blend = int(n / 7.5)
+    print "Y" n ",yarn," (n == 7500 || n == 7523 ? "faulty" : "good") > lots
+    for (i = 0; i < 3; i++) print "S" (blend * 3 + i) ",Y" n > transfers
+    print "M" blend ",Y" n > transfers
+  }
+}'
+
+expect_count() {
+  found=$(grep -c -- "$2" "$3" || true)
+  [ "$found" = "$1" ] || { echo "expected $1 lines with $2 in $3, but found $found"; exit 1; }
+}
+
+# The faulty yarns come from blends 1000 and 1003, which share 12 bales. Those went into four
+# blends, and so into 30 yarns, of which 28 are good.
+"$PROGRAM" suspects lots.csv transfers.csv > suspects.txt
+expect_count 1 '^12 common suspects' suspects.txt
+expect_count 12 '^B120[34][0-9] *bale *2 of 2 *28$' suspects.txt
+
+"$PROGRAM" draw lots.csv transfers.csv -o mill.svg
+expect_count $(($(wc -l < transfers.csv) - 1)) "^<rect class='cell" mill.svg
+expect_count 15000 "^<rect class='cell [a-z]* reference" mill.svg
