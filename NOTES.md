@@ -20,3 +20,18 @@
 5. A suspect's count of good descendants includes each good lot once, however many routes lead there.
 6. Records that can't be right are refused, and I'm told where. They're never drawn as if they were.
 7. The picture never overwrites my records.
+
+## Other rules
+- Any lot may be marked, in any stage. A lot that's marked good can still be a suspect, and isn't
+  its own descendant.
+- Suspects are listed by fewest good descendants, then latest stage, then name. The picture's panel
+  lists the first 20, and its staircase highlights them all.
+- If no source leads to every faulty lot, those that lead to the most are listed as near misses.
+  They aren't highlighted, and the exit code is 0.
+- Cells may be separated by commas, semicolons, tabs or bars. Spaces around a cell are dropped, and
+  empty rows are skipped. Case matters in the names of lots and stages, but not in headers or results.
+- These are refused: no lots, a lot that's listed twice, a blank name, a name with a control
+  character, an unknown result, a transfer that names an unlisted lot, and a loop of transfers.
+- `--stages` has to name each stage that has lots, once. A stage with no lots isn't drawn.
+- Lots that are linked stay together, with the largest family first, so a lot with no transfers
+  comes last in its stage.
