@@ -34,4 +34,4 @@
   character, an unknown result, a transfer that names an unlisted lot, and a loop of transfers.
 - `--stages` has to name each stage that has lots, once. A stage with no lots isn't drawn.
 - Lots that are linked stay together, with the largest family first, so a lot with no transfers
-  comes last in its stage.
+  comes after them.

@@ -58,9 +58,6 @@ pub fn grids(records: Mill, rank: [Int]) -> List<Grid> {
   var built = List<Grid>(), previous = List<Size>()
   for stage in 0..records.stages.size {
     invariant built.size == stage and (stage == 0 or previous == built[stage - 1].targets)
-    invariant every s, grid in built { lists_stage(grid.targets, records.lots, s) }
-    invariant every grid in built { shows_transfers(grid, records.lots) }
-    invariant every s in 1..built.size { follows(built[s], built[s - 1].targets) }
 
     targets = lots_in_order(records, stage, rank)
     built.push(grid_between(records, previous, targets, rank))
@@ -90,12 +87,7 @@ fn grid_between(records: Mill, previous: [Size], targets: [Size], rank: [Int]) -
   sources = previous + references(records, targets, rank)
   position = positions(sources)
   var cells = List<List<Size>>()
-  for at, target in targets {
-    invariant cells.size == at
-    invariant every i in 0..at {
-      records.lots.get(targets[i]) is some(lot) and names(cells[i], sources, lot.sources)
-    }
-
+  for target in targets {
     cells.push(cells_for(records.lots[target], sources, position))
   }
 

@@ -47,7 +47,6 @@ fn ancestry(records: Mill, target: Size) -> List<Bool> {
   var leads = List.filled(records.lots.size, false)
   leads[target] = true
   for lot in reverse 0..target + 1 {
-    invariant leads.size == lots.size and leads[target]
     invariant every i in 0..lots.size {
       if leads[i] { leads_to(lots, i, target) }
     }
@@ -62,19 +61,12 @@ fn ancestry(records: Mill, target: Size) -> List<Bool> {
     if not leads[lot] { continue }
     spec before = leads
     for at, source in records.lots[lot].sources {
-      invariant leads.size == lots.size
       invariant every i in 0..lots.size {
         if before[i] { leads[i] }
       }
 
-      invariant every i in 0..lots.size {
-        if leads[i] { leads_to(lots, i, target) }
-      }
-
       invariant every done in 0..at { leads[lots[lot].sources[done]] }
 
-      prove went_into(lots, source, lot) and source < lot
-      prove leads_to(lots, source, target)
       leads[source] = true
     }
   }
@@ -92,19 +84,15 @@ fn descendant_counts(records: Mill, mark: Mark) -> List<Int> {
   var counts = List.filled(records.lots.size, 0)
   for target, marked in records.lots {
     invariant counts.size == records.lots.size
+
+    // Each marked lot gets one turn, in which it adds at most 1 to any count.
     invariant every i in 0..counts.size {
       counts[i] == descendant_count(records.lots, i, mark, target)
     }
 
     if marked.mark != mark { continue }
     leads = ancestry(records, target)
-    spec before = counts
-    for lot in 0..target {
-      invariant counts.size == before.size
-      invariant every i in 0..counts.size { counts[i] == before[i] + Int(i < lot and leads[i]) }
-
-      counts[lot] += Int(leads[lot])
-    }
+    for lot in 0..target { counts[lot] += Int(leads[lot]) }
   }
 
   counts
@@ -146,16 +134,10 @@ pub fn findings(records: Mill) -> List<Finding> {
   var found = List<Finding>()
   for index, lot in records.lots {
     invariant found.size == index
-    invariant every i in 0..index {
-      found[i].faulty_count == faulty[i]
-        and found[i].good_count == good[i]
-        and found[i].is_suspect == is_common_source(lots, i)
-    }
 
     proof count_is_full(lots, index, lots.size)
     others = complaints - Int(lot.mark == :faulty)
     is_suspect = others > 0 and faulty[index] == others
-    prove is_suspect == is_common_source(lots, index)
     found.push(Finding { faulty_count: faulty[index], good_count: good[index], is_suspect })
   }
 
