@@ -19,8 +19,37 @@ pub data Mill { stages: List<Text>, lots: List<Lot> }
 // Each of these lots is recorded as going into the next, and the last as going into the first.
 pub data Loop { names: List<Text> }
 
+// Whether `after` is `before` with lot n moved to `moved_to[n]`. No lot is lost, added or merged
+// with another, and each keeps its name, stage, mark and sources.
+pub spec fn is_renumbering(before: [Lot], after: [Lot], moved_to: [Size]) -> Bool {
+  after.size == before.size
+    and moved_to.size == before.size
+    and moved_to.all_distinct(index => index)
+    and every index, lot in before {
+      after.get(moved_to[index]) is some(moved) and is_same_lot(lot, moved, moved_to)
+    }
+}
+
+// The sources are compared as sets, since a transfer that's recorded twice is kept once.
+spec fn is_same_lot(before: Lot, after: Lot, moved_to: [Size]) -> Bool {
+  after.name == before.name
+    and after.stage == before.stage
+    and after.mark == before.mark
+    and (every source in before.sources {
+      source < moved_to.size and after.sources.has(moved_to[source])
+    })
+    and every kept in after.sources {
+      any source in before.sources { moved_to.get(source) == kept }
+    }
+}
+
 // Takes lots in any order, whose sources are indexes into `lots`, and renumbers them.
 pub fn Mill.of(stages: [Text], lots: [Lot]) -> Mill {
+  claim if succeeds { result.stages == stages }
+  claim if succeeds {
+    any moved_to: List<Size> { is_renumbering(lots, result.lots, moved_to) }
+  }
+
   made_from = graph.Graph.of(lots, (edges, lot) => {
     for source in lot.sources { edges.add(source) }
   })
@@ -29,12 +58,39 @@ pub fn Mill.of(stages: [Text], lots: [Lot]) -> Mill {
     fail Loop { names: cycle.nodes.reversed().map(index => copy lots[index].name) }
   }
 
-  var new_index = List<Size>.filled(lots.size, 0)
-  for at, index in order { new_index[index] = at }
-  Mill { stages: copy stages, lots: order.map(index => renumbered(lots[index], new_index)) }
+  new_index = positions_in(order)
+  sorted = order.map(index => renumbered(lots[index], new_index))
+  prove is_renumbering(lots, sorted, new_index)
+  Mill { stages: copy stages, lots: sorted }
+}
+
+// Where each index is in `order`.
+fn positions_in(order: [u32]) -> List<Size> {
+  proved require every index in 0..order.size {
+    any listed in order { listed == index }
+  }
+
+  claim result.size == order.size
+  claim every index, at in result { at < order.size and order[at] == index }
+
+  var positions = List<Size>.filled(order.size, 0)
+  for at, index in order {
+    invariant positions.size == order.size
+    invariant every done in 0..at {
+      order[done] < order.size
+        and positions[order[done]] < at
+        and order[positions[order[done]]] == order[done]
+    }
+
+    positions[index] = at
+  }
+
+  positions
 }
 
 fn renumbered(lot: Lot, new_index: [Size]) -> Lot {
+  claim is_same_lot(lot, result, new_index)
+
   var sources = lot.sources.map(source => new_index[source]).sorted()
   sources.dedup()
   Lot { ..lot, sources }
