@@ -12,6 +12,28 @@ pub data Sample {
   marks: [Mark; 10],
   links: List<(Number, Number)>,
   first_listed: Number,
+
+  // With these, --stages names all five stages, in the order of their keys.
+  stage_keys: [Stage; 5]?,
+}
+
+pub fn Sample.stage_option(self) -> List<Text> {
+  keys = @stage_keys else return []
+  List.filled_by(5, stage => stage).sorted_by(stage => keys[stage]).map(stage => "s{stage}")
+}
+
+// The stages that have lots, from first to last.
+pub fn Sample.drawn_stages(self) -> List<Text> {
+  var listed = List<Text>()
+  for row in 0..10 { listed.push_unique(@stage_of((row + @first_listed) % 10)) }
+  if @stage_keys is none { listed } else { @stage_option().filter(stage => listed.has(stage)) }
+}
+
+pub fn Sample.stage_of(self, lot: Int) -> Text { "s{@stages[lot]}" }
+
+// How far down the staircase a lot's stage is.
+pub fn Sample.step_of(self, lot: Int) -> Int {
+  @drawn_stages().find(@stage_of(lot)) else panic("a stage with a lot is drawn")
 }
 
 pub fn Sample.transfers(self) -> List<(Int, Int)> {
@@ -23,28 +45,33 @@ pub fn Sample.lots_csv(self) -> Text {
   for row in 0..10 {
     lot = (row + @first_listed) % 10
     result = if @marks[lot] == :unmarked { "" } else { @marks[lot].name }
-    text.add("L{lot},s{@stages[lot]},{result}\n")
+    text.add("L{lot},{@stage_of(lot)},{result}\n")
   }
 
   text
 }
 
-pub fn Sample.transfers_csv(self) -> Text {
-  "from,to\n" + @transfers().map(((from, to)) => "L{from},L{to}\n").join("")
+pub fn csv_of(transfers: [(Int, Int)]) -> Text {
+  "from,to\n" + transfers.map(((from, to)) => "L{from},L{to}\n").join("")
 }
 
-pub fn Sample.mill(self) -> Mill { records.read(@lots_csv(), @transfers_csv()) }
+pub fn Sample.mill(self) -> Mill {
+  records.read(@lots_csv(), csv_of(@transfers()), @stage_option())
+}
 
-pub fn Sample.descends(self, from: Int, to: Int) -> Bool {
-  var reached = Set.of([from])
+// Whether one or more transfers lead from one lot to the other.
+pub fn has_route(transfers: [(Int, Int)], from: Int, to: Int) -> Bool {
+  var reached = Set<Int>()
   for _ in 0..10 {
-    for (a, b) in @transfers() {
-      if reached.has(a) { reached.add(b) }
+    for (a, b) in transfers {
+      if a == from or reached.has(a) { reached.add(b) }
     }
   }
 
-  from != to and reached.has(to)
+  reached.has(to)
 }
+
+pub fn Sample.descends(self, from: Int, to: Int) -> Bool { has_route(@transfers(), from, to) }
 
 pub fn Sample.marked(self, mark: Mark) -> List<Int> {
   List.filled_by(10, lot => lot).filter(lot => @marks[lot] == mark)

@@ -15,6 +15,10 @@ fn attribute(line: Str, name: Str) -> Str {
 
 fn number(line: Str, name: Str) -> Int { attribute(line, name).to_int() else panic("not a number") }
 
+fn words_in(line: Str) -> Str {
+  line.trim_suffix("</text>").cut('>').1 else panic("a tag ends")
+}
+
 fn shape(line: Str) -> Shape {
   at = Rectangle {
     x: number(line, "x"),
@@ -47,7 +51,7 @@ fn look_at(picture: Str) -> Seen {
         height: 1,
       })
 
-      caption = line.trim_suffix("</text>").cut('>').1 else panic("a tag ends")
+      caption = words_in(line)
       seen.labels.push(Label {
         name: caption.cut(' ').0,
         caption,
@@ -102,20 +106,30 @@ test "a lot has one lane for both of its grids, and any other is a reference" (s
   own = seen.labels.filter(label => not label.is_reference).map(label => copy label.name)
   expect own.sorted() == List.filled_by(10, lot => "L{lot}")
 
-  var stages = List<Int>()
-  for row in 0..10 {
-    stages.push_unique(sample.stages[(row + sample.first_listed) % 10])
-  }
-
-  step = Map.of(
-    List.filled_by(10, lot => lot),
-    lot => ("L{lot}", stages.find(sample.stages[lot]) else panic("it's listed")),
-  )
   for cell in seen.cells {
     (from, to) = seen.ends_of(cell)
     expect not to.is_reference
-    expect from.is_reference == (step[from.name] + 1 != step[to.name])
+    expect from.is_reference
+      == (sample.step_of(number_of(from)) + 1 != sample.step_of(number_of(to)))
     expect cell.classes.has("reference") == from.is_reference
+  }
+}
+
+test "the stages are named in order, each in line with its own lots" (sample: Sample) {
+  picture = draw(sample.mill())
+  lines = picture.lines()
+  var tabs = List<(Text, Rectangle)>()
+  for at, line in lines {
+    if line.starts_with("<text class='stage-name") {
+      tabs.push((words_in(line), shape(lines[at - 1]).at))
+    }
+  }
+
+  expect tabs.map(tab => copy tab.0) == sample.drawn_stages()
+  for label in look_at(picture).labels {
+    if label.is_reference { continue }
+    (tab, plate) = (tabs[sample.step_of(number_of(label))].1, label.plate.at)
+    expect if label.is_row { tab.x == plate.x } else { tab.y == plate.y }
   }
 }
 

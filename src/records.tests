@@ -1,3 +1,4 @@
+import ./helpers { Number, Sample, csv_of, has_route }
 import ./mill { Loop }
 
 const two_lots = "lot,stage,result\nB,bale,\nY,yarn,good\n"
@@ -18,6 +19,15 @@ test "stages may be given in another order, and one with no lots is left out" {
   records = read("lot,stage,result\nY,yarn,\nB,bale,\n", "from,to\n", ["bale", "blend", "yarn"])
   expect records.stages == ["bale", "yarn"]
   expect records.lots.map(lot => "{lot.name} {lot.stage}") == ["Y 1", "B 0"]
+}
+
+test "each lot keeps its name, stage and mark, and each transfer is kept once" (sample: Sample) {
+  records = sample.mill()
+  expect records.stages == sample.drawn_stages()
+  expect records.lots.map(lot => "{lot.name} {records.stages[lot.stage]} {lot.mark}").sorted()
+    == List.filled_by(10, lot => "L{lot} {sample.stage_of(lot)} {sample.marks[lot]}")
+  expect transfers_of(records).sorted()
+    == Set.of(sample.transfers()).map(((from, to)) => "L{from}>L{to}").sorted()
 }
 
 test "a spreadsheet's export is read as it is" {
@@ -77,6 +87,32 @@ test "a lot can't be made from itself" {
   expect read(two_lots + "C,cone,\n", "from,to\nB,Y\nY,C\nC,B\n") fails Loop {
     names: ["Y", "C", "B"],
   }
+}
+
+// The extra transfers may go in any direction, or from a lot to itself.
+test "just the records with a loop are refused, by naming one" (
+  sample: Sample,
+  extra: [(Number, Number)?; 3],
+) {
+  transfers = sample.transfers() + extra.filter_map(link => link.map(((a, b)) => (Int(a), Int(b))))
+  recorded = Set.of(transfers).map(((from, to)) => "L{from}>L{to}")
+  records = read(sample.lots_csv(), csv_of(transfers), sample.stage_option()) catch Loop(found) {
+    names = found.names
+    expect not names.is_empty() and Set.of(names).size == names.size
+    for at, name in names { expect recorded.has("{name}>{names[(at + 1) % names.size]}") }
+    return
+  }
+
+  expect every lot in 0..10 { not has_route(transfers, lot, lot) }
+  expect transfers_of(records).sorted() == recorded.sorted()
+}
+
+test "a loop is found however long it is, and wherever it's listed" {
+  size = each(1, 2, 3, 9, 10)
+  ring = List.filled_by(size, lot => (9 - lot, 9 - (lot + 1) % size))
+  lots = "lot,stage,result\n" + List.filled_by(10, lot => "L{lot},s{lot % 3},\n").join("")
+  expect read(lots, csv_of(ring)) fails Loop(found) and found.names.size == size
+  expect read(lots, csv_of(ring[1..])).transfer_count() == size - 1
 }
 
 test "a damaged file is read or refused, without a panic" (position: u8, byte: u8, in_lots: Bool) {
