@@ -7,7 +7,7 @@ spec fn went_into(lots: [Lot], from: Int, to: Int) -> Bool {
 
 // Whether a chain of transfers, which may be empty, runs from one lot to another. A lot only goes
 // into later ones.
-spec fn leads_to(lots: [Lot], from: Int, to: Int) -> Bool {
+pub spec fn leads_to(lots: [Lot], from: Int, to: Int) -> Bool {
   decreases lots.size - from
   claim if result { from <= to }
 
@@ -15,12 +15,22 @@ spec fn leads_to(lots: [Lot], from: Int, to: Int) -> Bool {
     or any next in from + 1..lots.size { went_into(lots, from, next) and leads_to(lots, next, to) }
 }
 
+// `leads_to` only looks at later lots. This shows that it misses no chain of transfers by doing so.
+pub proof fn every_route_is_followed(records: Mill, route: [Size]) {
+  require not route.is_empty(),
+    every i in 1..route.size { went_into(records.lots, route[i - 1], route[i]) }
+  decreases route.size
+  claim leads_to(records.lots, route[0], route[route.size - 1])
+
+  if route.size > 1 { every_route_is_followed(records, route[1..]) }
+}
+
 spec fn is_marked(lots: [Lot], index: Int, mark: Mark) -> Bool {
   lots.get(index) is some(lot) and lot.mark == mark
 }
 
 // Whether a lot leads to every faulty lot, and there's one besides itself.
-spec fn is_common_source(lots: [Lot], from: Int) -> Bool {
+pub spec fn is_common_source(lots: [Lot], from: Int) -> Bool {
   (every to in 0..lots.size {
     if lots[to].mark == :faulty { leads_to(lots, from, to) }
   }) and any to in 0..lots.size { lots[to].mark == :faulty and to != from }
@@ -144,9 +154,37 @@ pub fn findings(records: Mill) -> List<Finding> {
   found
 }
 
+// Whether `listed` has each lot that passes the test once, and no other lot.
+pub spec fn lists_once(listed: [Size], lot_count: Int, is_wanted: fn(Int) -> Bool) -> Bool {
+  listed.all_distinct(lot => lot)
+    and (every lot in listed { lot < lot_count and is_wanted(lot) })
+    and every lot in 0..lot_count {
+      if is_wanted(lot) { listed.has(lot) }
+    }
+}
+
+// Whether the lots are in order of fewest good descendants, then latest stage, then name.
+pub spec fn is_ranked(listed: [Size], lots: [Lot], found: [Finding]) -> Bool {
+  (every lot in listed { lot < lots.size and lot < found.size }) and every i in 1..listed.size {
+    (a, b) = (listed[i - 1], listed[i])
+    if found[a].good_count != found[b].good_count {
+      found[a].good_count < found[b].good_count
+    } else if lots[a].stage != lots[b].stage {
+      lots[a].stage > lots[b].stage
+    } else {
+      lots[a].name <= lots[b].name
+    }
+  }
+}
+
 // Good yarn speaks for a lot, so the fewer good descendants it has, the likelier it is. Among
 // equals, a later stage is nearer to the complaints, and comes first.
 fn likeliest_first(records: Mill, found: [Finding], lots: [Size]) -> List<Size> {
+  claim is_permutation(result, lots)
+  claim if every lot in lots { lot < records.lots.size and lot < found.size } {
+    is_ranked(result, records.lots, found)
+  }
+
   lots.sorted_by(
     lot => (found[lot].good_count, -records.lots[lot].stage, records.lots[lot].name[..])
   )
@@ -154,10 +192,8 @@ fn likeliest_first(records: Mill, found: [Finding], lots: [Size]) -> List<Size> 
 
 pub fn ranked_suspects(records: Mill, found: [Finding]) -> List<Size> {
   require found.size == records.lots.size
-  claim every lot in result { lot < found.size and found[lot].is_suspect }
-  claim every lot in 0..found.size {
-    if found[lot].is_suspect { result.has(lot) }
-  }
+  claim lists_once(result, found.size, lot => found[lot].is_suspect)
+  claim is_ranked(result, records.lots, found)
 
   likeliest_first(records, found, records.indexes().filter(lot => found[lot].is_suspect))
 }
@@ -167,11 +203,37 @@ pub fn complaints_explained(lot: Lot, found: Finding) -> Int {
   found.faulty_count + Int(lot.mark == :faulty)
 }
 
+spec fn accounts_for(lots: [Lot], found: [Finding], lot: Int) -> Int {
+  (found.get(lot)?.faulty_count else 0) + Int(is_marked(lots, lot, :faulty))
+}
+
+// Whether a lot went into a faulty one, and no other that did so accounts for more complaints.
+pub spec fn is_nearest(lots: [Lot], found: [Finding], lot: Int) -> Bool {
+  0 <= lot < found.size and found[lot].faulty_count > 0 and every other in 0..found.size {
+    if found[other].faulty_count > 0 {
+      accounts_for(lots, found, other) <= accounts_for(lots, found, lot)
+    }
+  }
+}
+
 // The sources that account for the most complaints, for when none accounts for all.
 pub fn near_misses(records: Mill, found: [Finding]) -> List<Size> {
+  require found.size == records.lots.size
+  claim lists_once(result, found.size, lot => is_nearest(records.lots, found, lot))
+  claim is_ranked(result, records.lots, found)
+
   sources = records.indexes().filter(lot => found[lot].faulty_count > 0)
   most =
     sources.map(lot => complaints_explained(records.lots[lot], found[lot])).max() else return []
+  prove every lot in 0..found.size { sources.has(lot) == (found[lot].faulty_count > 0) }
+  prove every lot in sources { accounts_for(records.lots, found, lot) <= most }
+  prove any lot in sources { accounts_for(records.lots, found, lot) == most }
+  prove every lot in 0..found.size {
+    is_nearest(records.lots, found, lot)
+      == (found[lot].faulty_count > 0 and accounts_for(records.lots, found, lot) == most)
+  }
+
   nearest = sources.filter(lot => complaints_explained(records.lots[lot], found[lot]) == most)
+  prove lists_once(nearest, found.size, lot => is_nearest(records.lots, found, lot))
   likeliest_first(records, found, nearest)
 }
