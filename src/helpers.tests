@@ -82,6 +82,38 @@ pub fn Sample.is_suspect(self, lot: Int) -> Bool {
   not others.is_empty() and others.all(other => @descends(lot, other))
 }
 
+pub fn Sample.good_count(self, lot: Int) -> Int { @marked(:good).count(to => @descends(lot, to)) }
+
+pub fn Sample.complaints_at(self, lot: Int) -> Int {
+  @marked(:faulty).count(to => to == lot or @descends(lot, to))
+}
+
+// The suspects, or else the near misses, likeliest first.
+pub fn Sample.listed(self) -> List<Int> {
+  lots = List.filled_by(10, lot => lot)
+  suspects = lots.filter(lot => @is_suspect(lot))
+  sources = lots.filter(lot => @marked(:faulty).any(to => @descends(lot, to)))
+  nearest =
+    sources.filter(lot => sources.all(other => @complaints_at(other) <= @complaints_at(lot)))
+  listed = if suspects.is_empty() { nearest } else { suspects }
+  listed.sorted_by(lot => (@good_count(lot), -@step_of(lot), lot))
+}
+
+// A lot's row in the table of suspects, with one space between columns.
+pub fn Sample.table_row(self, lot: Int) -> Text {
+  "L{lot} {@stage_of(lot)} {@complaints_at(lot)} of {@marked(:faulty).size} {@good_count(lot)}"
+}
+
+pub fn Sample.headline(self) -> Text {
+  match List.filled_by(10, lot => lot).count(lot => @is_suspect(lot)) {
+    0 => if @marked(:faulty).is_empty() { "No complaints" } else { "No common suspect" }
+    1 => "1 common suspect"
+    count => "{count} common suspects"
+  }
+}
+
+pub fn single_spaced(line: Str) -> Text { line.words().list().join(" ") }
+
 // Builds a mill from words, such as "B:bale Y:yarn:good" and "B>Y".
 pub fn mill_of(lots: Str, transfers: Str) -> Mill {
   lot_rows = lots.words().map(word => {

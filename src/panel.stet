@@ -22,6 +22,8 @@ data Line { words: Text = "", class: Text = "", swatch: Swatch? = none }
 pub type Panel { lines: List<Line> }
 
 pub fn Panel.new(records: Mill, found: [Finding], highlights: [Highlight]) -> Panel {
+  proved require tracing.are_findings(found, records.lots)
+
   verdict = report.verdict(records, found)
   opening: List<Line> = [
     Line { words: verdict.headline, class: "heading" },

@@ -1,5 +1,5 @@
 // These tests read the SVG as a person would: by what each cell lines up with.
-import ./helpers { Sample, mill_of }
+import ./helpers { Sample, mill_of, single_spaced }
 
 data Shape { classes: List<Text>, at: Rectangle }
 
@@ -151,15 +151,11 @@ test "a name can't put markup in the picture" {
 
 fn number_of(label: Label) -> Int { label.name[1..].to_int() else panic("names are L0 to L9") }
 
-fn good_count(sample: Sample, lot: Int) -> Int {
-  sample.marked(:good).count(to => sample.descends(lot, to))
-}
-
 // The class that the spec's words give to a lot's name, if it's a suspect.
 fn blame_class(sample: Sample, lot: Int) -> Str? {
   if not sample.is_suspect(lot) { return none }
   is_beaten = any other in 0..10 {
-    sample.is_suspect(other) and good_count(sample, other) < good_count(sample, lot)
+    sample.is_suspect(other) and sample.good_count(other) < sample.good_count(lot)
   }
 
   if is_beaten { "suspect" } else { "likeliest" }
@@ -177,7 +173,7 @@ test "just the suspects' names are highlighted, with their good descendants" (sa
 
     if blame_class(sample, lot) is some(class) {
       expect blamed == [class]
-      expect label.caption == "L{lot}{mark} · {good_count(sample, lot)} good"
+      expect label.caption == "L{lot}{mark} · {sample.good_count(lot)} good"
     } else {
       expect blamed.is_empty() and label.caption == "L{lot}{mark}"
     }
@@ -243,6 +239,23 @@ test "the panel is on the page, and covers nothing" (first: StageSize, rest: [St
   frame = drawn[at].at
   expect frame.x + frame.width <= page.width and frame.y + frame.height <= page.height
   expect not drawn[..at].any(other => overlap(frame, other.at))
+}
+
+test "the panel gives the verdict, and colors each lot as the staircase does" (sample: Sample) {
+  picture = draw(sample.mill())
+  (_, some(panel)) = picture.cut_text("<rect class='panel'") else panic("there's a panel")
+  lines = panel.lines()
+  expect words_in(lines[1]) == sample.headline()
+
+  var rows = List<Text>()
+  for at, line in lines {
+    if line.starts_with("<text") and words_in(line).starts_with("L") {
+      rows.push("{attribute(lines[at - 1], "class")}: {single_spaced(words_in(line))}")
+    }
+  }
+
+  expect rows == sample.listed()
+    .map(lot => "{blame_class(sample, lot) else "involved"}: {sample.table_row(lot)}")
 }
 
 test "the panel lists the likeliest suspects, and counts the rest" {

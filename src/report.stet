@@ -16,6 +16,30 @@ pub fn summary(records: Mill) -> Text {
 }
 
 pub fn verdict(records: Mill, found: [Finding]) -> Verdict {
+  proved require tracing.are_findings(found, records.lots)
+
+  spec lots = records.lots
+  spec has_suspect = any lot in 0..lots.size { tracing.is_common_source(lots, lot) }
+  spec has_complaint = any lot in lots { lot.mark == :faulty }
+
+  // If there are common sources, they're what's listed and counted.
+  claim if has_suspect {
+    tracing.lists_once(result.lots, lots.size, lot => tracing.is_common_source(lots, lot))
+      and result.headline == result.lots.size.with_noun("common suspect", "common suspects")
+  }
+
+  // Otherwise the headline says so, and a near miss can't be taken for a suspect.
+  claim if has_complaint and not has_suspect {
+    tracing.lists_once(result.lots, lots.size, lot => tracing.is_nearest(lots, found, lot))
+      and result.headline == "No common suspect"
+  }
+
+  claim if not has_complaint {
+    result.lots.is_empty() and result.headline == "No complaints"
+  }
+
+  claim tracing.is_ranked(result.lots, lots, found)
+
   if records.count_marked(:faulty) == 0 {
     return Verdict { headline: "No complaints", advice: "Mark a lot as faulty to follow it back." }
   }
@@ -29,14 +53,14 @@ pub fn verdict(records: Mill, found: [Finding]) -> Verdict {
     }
   }
 
-  lots = tracing.near_misses(records, found)
-  advice = if lots.is_empty() {
+  nearest = tracing.near_misses(records, found)
+  advice = if nearest.is_empty() {
     "No source is recorded for any faulty lot."
   } else {
     "No source leads to every faulty lot. These lead to the most."
   }
 
-  Verdict { headline: "No common suspect", advice, lots }
+  Verdict { headline: "No common suspect", advice, lots: nearest }
 }
 
 // A line of titles and then a line for each of `lots`, in columns.

@@ -1,4 +1,4 @@
-import ./helpers { mill_of }
+import ./helpers { Sample, mill_of, single_spaced }
 
 test "without a complaint there's nothing to follow" {
   expect text(mill_of("B:bale Y:yarn:good", "B>Y")) == """
@@ -38,4 +38,22 @@ test "a faulty suspect accounts for its own complaint" {
     Y    yarn        2 of 2                 0
 
     """
+}
+
+test "the report matches a slow model" (sample: Sample) {
+  report = text(sample.mill())
+  lines = report.lines()
+  numbers = lines[0].words().filter_map(word => word.to_int())
+  expect numbers == [
+    10,
+    sample.drawn_stages().size,
+    Set.of(sample.transfers()).size,
+    sample.marked(:faulty).size,
+    sample.marked(:good).size,
+  ]
+  expect lines[1].starts_with("{sample.headline()}. ")
+  rows = sample.listed().map(lot => sample.table_row(lot))
+  titles: List<Text> = ["", "lot stage faulty lots good descendants"]
+  expect lines[2..].map(line => single_spaced(line))
+    == if rows.is_empty() { [] } else { titles + rows }
 }

@@ -47,6 +47,10 @@ spec fn descendant_count(lots: [Lot], from: Int, mark: Mark, end: Int) -> Int {
     + Int(is_marked(lots, last, mark) and last != from and leads_to(lots, from, last))
 }
 
+pub spec fn good_descendants(lots: [Lot], from: Int) -> Int {
+  descendant_count(lots, from, :good, lots.size)
+}
+
 // Flags `target` and each lot that leads to it.
 fn ancestry(records: Mill, target: Size) -> List<Bool> {
   require target < records.lots.size
@@ -127,16 +131,18 @@ proof fn count_is_full(lots: [Lot], from: Int, end: Int) {
 // What's known of one lot. The counts are of its descendants.
 pub data Finding { faulty_count: Int, good_count: Int, is_suspect: Bool }
 
-// Returns a finding for each lot.
+// Whether there's a finding for each lot, and all that it says is true.
+pub spec fn are_findings(found: [Finding], lots: [Lot]) -> Bool {
+  found.size == lots.size and every lot, finding in found {
+    finding.good_count == good_descendants(lots, lot)
+      and finding.faulty_count == descendant_count(lots, lot, :faulty, lots.size)
+      and finding.is_suspect == is_common_source(lots, lot)
+  }
+}
+
 pub fn findings(records: Mill) -> List<Finding> {
   spec lots = records.lots
-  claim result.size == lots.size
-  claim every lot, found in result {
-    found.good_count == descendant_count(lots, lot, :good, lots.size)
-      and found.faulty_count == descendant_count(lots, lot, :faulty, lots.size)
-  }
-
-  claim every lot, found in result { found.is_suspect == is_common_source(lots, lot) }
+  claim are_findings(result, lots)
 
   complaints = records.count_marked(:faulty)
   faulty = descendant_counts(records, :faulty)
