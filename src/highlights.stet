@@ -1,5 +1,5 @@
 // Decides which lots and cells stand out.
-import ./mill { Mill }
+import ./mill { Lot, Mill }
 import ./tracing { Finding }
 
 // From least to most. The names are classes in style.html.
@@ -17,9 +17,32 @@ pub data Highlight {
   route: Emphasis,
 }
 
+// Whether a lot is a common source, and no other has fewer good descendants.
+pub spec fn is_likeliest(lots: [Lot], lot: Int) -> Bool {
+  tracing.is_common_source(lots, lot) and every other in 0..lots.size {
+    if tracing.is_common_source(lots, other) {
+      tracing.good_descendants(lots, lot) <= tracing.good_descendants(lots, other)
+    }
+  }
+}
+
+pub spec fn blames_suspects(highlights: [Highlight], lots: [Lot]) -> Bool {
+  highlights.size == lots.size and every lot, highlight in highlights {
+    (highlight.blame is :suspect | :likeliest) == tracing.is_common_source(lots, lot)
+      and (highlight.blame == :likeliest) == is_likeliest(lots, lot)
+  }
+}
+
 // Returns a highlight for each lot.
 pub fn of_lots(records: Mill, found: [Finding]) -> List<Highlight> {
+  proved require tracing.are_findings(found, records.lots)
+  claim blames_suspects(result, records.lots)
+
   fewest_good = found.filter(lot => lot.is_suspect).map(lot => lot.good_count).min()
+  prove every lot, finding in found {
+    is_likeliest(records.lots, lot) == (finding.is_suspect and finding.good_count == fewest_good)
+  }
+
   var highlights = List<Highlight>()
   for index, lot in records.lots {
     blame: Emphasis = if not found[index].is_suspect {

@@ -18,7 +18,9 @@ const tab_width = 18
 const stage_colors = 6  // as in style.html
 
 // The records, and what's been found out about each lot.
-data Subject { records: Mill, found: List<Finding>, highlights: List<Highlight> }
+type Subject { records: Mill, found: List<Finding>, highlights: List<Highlight> }
+  claim tracing.are_findings(@found, @records.lots)
+  claim highlights.blames_suspects(@highlights, @records.lots)
 
 pub fn draw(records: Mill) -> Text {
   found = tracing.findings(records)
@@ -63,6 +65,12 @@ fn name_length(subject: Subject, band_number: Int, lots: [Size]) -> Int {
 
 // A lot's name, with its mark, and with its count of good descendants if it's a suspect.
 fn caption(subject: Subject, index: Size) -> Text {
+  spec lots = subject.records.lots
+  claim result.starts_with(lots[index].name)
+  claim if tracing.is_common_source(lots, index) {
+    result.ends_with(" · " + decimal_with_commas(tracing.good_descendants(lots, index)) + " good")
+  }
+
   lot = subject.records.lots[index]
   found = subject.found[index]
   mark = match lot.mark {
@@ -131,18 +139,28 @@ fn add_stage_tab(edit shapes: List<Html>, records: Mill, stage: Int, band: Band)
   shapes.push(text_on(plate, band, "stage-name", records.stages[stage]))
 }
 
-fn add_name(edit shapes: List<Html>, subject: Subject, band: Band, position: Int) {
-  index = band.lots[position]
+// The classes of the box behind a lot's name, and of the name itself.
+fn name_colors(subject: Subject, index: Size) -> (Text, Text) {
+  spec lots = subject.records.lots
+
+  // Just the common sources are red or amber, and just the likeliest of them are red.
+  claim (result.0 == "likeliest" or result.0 == "suspect") == tracing.is_common_source(lots, index)
+  claim (result.0 == "likeliest") == highlights.is_likeliest(lots, index)
+
   lot = subject.records.lots[index]
   blame = subject.highlights[index].blame
-  (color, ink) = if blame.is_suspicious() {
+  if blame.is_suspicious() {
     ("{blame.name}", "on-{blame.name}")
   } else if lot.mark != :unmarked {
     ("{lot.mark.name}", "on-{lot.mark.name}")
   } else {
     ("pale {stage_class(lot.stage)}", "on-pale")
   }
+}
 
+fn add_name(edit shapes: List<Html>, subject: Subject, band: Band, position: Int) {
+  index = band.lots[position]
+  (color, ink) = name_colors(subject, index)
   plate = plate_in(band, band.lane(position))
   borrowed = if position >= band.first_reference { " borrowed" } else { "" }
   shapes.push(svg.rectangle("plate {color}", plate))

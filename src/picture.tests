@@ -180,24 +180,38 @@ test "just the suspects' names are highlighted, with their good descendants" (sa
   }
 }
 
+// The class for material that passed through one lot on its way to another, which may be the same.
+fn route_class(sample: Sample, from: Int, to: Int) -> Str {
+  upstream = List.filled_by(10, lot => lot).filter(lot => lot == from or sample.descends(lot, from))
+  if not sample.marked(:faulty).any(lot => lot == to or sample.descends(to, lot)) {
+    "plain"
+  } else if upstream.any(lot => blame_class(sample, lot) == "likeliest") {
+    "likeliest"
+  } else if upstream.any(lot => sample.is_suspect(lot)) {
+    "suspect"
+  } else {
+    "involved"
+  }
+}
+
 test "a cell's color says which routes to the complaints it's on" (sample: Sample) {
   seen = look_at(draw(sample.mill()))
   for cell in seen.cells {
     (source, target) = seen.ends_of(cell)
-    (from, to) = (number_of(source), number_of(target))
-    upstream =
-      List.filled_by(10, lot => lot).filter(lot => lot == from or sample.descends(lot, from))
-    expected = if not sample.marked(:faulty).any(lot => lot == to or sample.descends(to, lot)) {
-      "plain"
-    } else if upstream.any(lot => blame_class(sample, lot) == "likeliest") {
-      "likeliest"
-    } else if upstream.any(lot => sample.is_suspect(lot)) {
-      "suspect"
-    } else {
-      "involved"
-    }
+    expect cell.classes[1] == route_class(sample, number_of(source), number_of(target))
+  }
+}
 
-    expect cell.classes[1] == expected
+test "just the lanes that suspect material took are tinted" (sample: Sample) {
+  picture = draw(sample.mill())
+  seen = look_at(picture)
+  tints =
+    picture.lines().filter(line => line.starts_with("<rect class='route")).map(line => shape(line))
+  for cell in seen.cells {
+    (source, target) = seen.ends_of(cell)
+    under = tints.filter(tint => overlap(tint.at, cell.at)).map(tint => copy tint.classes[1])
+    expected = [number_of(source), number_of(target)].map(lot => "{route_class(sample, lot, lot)}")
+    expect under == expected.filter(class => class == "suspect" or class == "likeliest")
   }
 }
 
