@@ -51,6 +51,7 @@ pub fn grids(records: Mill, rank: [Int]) -> List<Grid> {
   claim result.size == records.stages.size
   claim every stage, grid in result { lists_stage(grid.targets, records.lots, stage) }
   claim every grid in result { shows_transfers(grid, records.lots) }
+  claim every grid in result { grid.first_reference <= grid.sources.size }
 
   // A lot keeps its position from the grid where it's a target to the one where it's a source.
   claim every stage in 1..result.size { follows(result[stage], result[stage - 1].targets) }
@@ -67,7 +68,7 @@ pub fn grids(records: Mill, rank: [Int]) -> List<Grid> {
   built
 }
 
-spec fn follows(grid: Grid, previous: [Size]) -> Bool {
+pub spec fn follows(grid: Grid, previous: [Size]) -> Bool {
   grid.first_reference == previous.size
     and previous.size <= grid.sources.size
     and every i in 0..previous.size { grid.sources[i] == previous[i] }

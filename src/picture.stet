@@ -52,12 +52,12 @@ pub fn draw(records: Mill) -> Text {
   shapes.append(aside.shapes(panel_left, panel_top))
 
   last = bands[bands.size - 1]
-  corner = last.rectangle(last.all_lanes(), last.names)
+  corner = last.names_box()
   right = max(max(corner.right(), panel_left + aside.width()), margin + svg.text_length(summary))
   svg.document(right + margin, max(corner.bottom(), panel_bottom) + margin, title, shapes)
 }
 
-fn name_length(subject: Subject, band_number: Int, lots: [Size]) -> Int {
+fn name_length(subject: Subject, band_number: Int, lots: [Size]) -> Size {
   longest = lots.map(lot => svg.text_length(caption(subject, lot))).max() else return 0
   heading = if band_number > 0 { subject.records.stages[band_number - 1] } else { "" }
   max(longest, svg.text_length(heading)) + 2 * name_padding
@@ -116,11 +116,25 @@ fn add_routes(edit shapes: List<Html>, subject: Subject, band: Band, lane_count:
 }
 
 fn add_cells(edit shapes: List<Html>, subject: Subject, grid: Grid, sources: Band, targets: Band) {
+  proved require geometry.cross_in(grid, sources, targets)
+
+  // Each of the grid's cells is drawn where its two lanes cross, and nothing else is drawn.
+  claim shapes.size == old shapes.size + grid.cells.sum(cells => cells.size)
+  claim svg.mark.calls.size == grid.cells.sum(cells => cells.size)
+  claim every target, cells in grid.cells {
+    every source in cells {
+      any svg.mark(_, at, is_round, _) returned _ {
+        at == geometry.cell_box(sources, source, targets, target)
+          and is_round == (source >= grid.first_reference)
+      }
+    }
+  }
+
   lots = subject.records.lots
   for target, cells in grid.cells {
     for source in cells {
       (from, to) = (grid.sources[source], grid.targets[target])
-      at = sources.rectangle(sources.lane(source), targets.lane(target))
+      at = geometry.cell_box(sources, source, targets, target)
       emphasis = highlights.of_transfer(subject.highlights[from], subject.highlights[to])
       is_reference = source >= grid.first_reference
       class = "cell {emphasis.name}{if is_reference { " reference" } else { "" }}"
