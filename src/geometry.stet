@@ -50,7 +50,7 @@ spec fn end_of(band: Band) -> Int {
 }
 
 // Whether a band's parts are in order, at coordinates that an Int can hold.
-spec fn is_sound(band: Band) -> Bool {
+pub spec fn is_sound(band: Band) -> Bool {
   band.first_reference <= band.lots.size
     and 0 <= band.start
     and end_of(band) <= Int.max_value()

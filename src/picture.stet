@@ -23,6 +23,18 @@ type Subject { records: Mill, found: List<Finding>, highlights: List<Highlight> 
   claim highlights.blames_suspects(@highlights, @records.lots)
 
 pub fn draw(records: Mill) -> Text {
+  // Each of the mill's grids has its cells drawn once, where its own two bands cross.
+  claim add_cells.calls.size == records.stages.size
+  claim before add_cells(_, _, grid, sources, targets) {
+    number = add_cells.calls.size
+    (last layout.grids(laid_out, _) returned grids
+        and laid_out == records
+        and grids.get(number) == grid)
+      and last geometry.bands returned bands
+      and bands.get(number) == sources
+      and bands.get(number + 1) == targets
+  }
+
   found = tracing.findings(records)
   subject = Subject { records, found, highlights: highlights.of_lots(records, found) }
   grids = layout.grids(records, ordering.ranks(records))
@@ -85,6 +97,10 @@ fn caption(subject: Subject, index: Size) -> Text {
 
 // The background of the grid where two bands cross, with a hairline between its lanes.
 fn add_grid(edit shapes: List<Html>, sources: Band, targets: Band) {
+  proved require geometry.is_sound(sources) and geometry.is_sound(targets)
+  proved require sources.is_rows != targets.is_rows
+  claim before svg.rectangle(_, at) { geometry.is_inside(at, geometry.grid_box(sources, targets)) }
+
   if sources.lots.is_empty() { return }
   own = sources.own_lanes()
   references = sources.lanes(sources.first_reference, sources.lots.size)
@@ -173,6 +189,23 @@ fn name_colors(subject: Subject, index: Size) -> (Text, Text) {
 }
 
 fn add_name(edit shapes: List<Html>, subject: Subject, band: Band, position: Int) {
+  // A name is drawn in its own lane, in its own lot's colors and words.
+  claim before svg.rectangle(class, plate) {
+    geometry.is_inside(plate, band.name_box(position))
+      and last name_colors(_, lot) returned colors
+      and lot == band.lots[position]
+      and class == "plate " + colors.0
+  }
+
+  claim before text_on(plate, _, _, words) {
+    svg.rectangle(at: plate) called
+      and last caption(_, lot) returned text
+      and lot == band.lots[position]
+      and words == text
+  }
+
+  claim shapes.size == old shapes.size + 2
+
   index = band.lots[position]
   (color, ink) = name_colors(subject, index)
   plate = plate_in(band, band.lane(position))
