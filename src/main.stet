@@ -8,6 +8,19 @@ import ./picture
 import ./records { BadRecord }
 import ./report
 
+// Nothing is saved until the system has said that it's none of the files that were read.
+claim before io.save_or_print(out, _) {
+  if out is some(path) {
+    every io.read_text(input, _) returned _ { io.is_same_file(path, input) returned false }
+  }
+}
+
+// Nothing is saved or printed for records that were refused.
+claim before io.save_or_print(_, _) { records.read returned _ and records.read never failed }
+
+// There's no other way to read or to change a file.
+claim never uses files except [io.read_text, io.is_same_file, io.save_or_print]
+
 // Follows yarn complaints back through a spinning mill's lots.
 type Command =
   | draw(Options)      // draw the staircase as SVG

@@ -65,6 +65,22 @@ test "a refusal says where the mistake is" with scenarios {
   })
 }
 
+test "each kind of bad lot has its own message, and nothing is drawn" with scenarios {
+  (rows, message) = each(
+    ("", "line 1: there are no lots below the header"),
+    ("B,bale,\nB,yarn,\n", "line 3: the lot \"B\" is listed twice"),
+    ("B,,\n", "line 2: \"stage\" is blank"),
+    ("B\u{1b},bale,\n", "line 2: \"lot\" has a line break or another control character in it"),
+    ("B,bale,Bad\n", "line 2: a result is good, faulty or blank, and not \"Bad\""),
+    ("B,bale\n", "line 2: a row has a different number of cells than the header"),
+  )
+
+  with_records(() => {
+    write_file("bad.csv", "lot,stage,result\n{rows}")
+    expect run_command("draw bad.csv transfers.csv") == refusal(1, "bad.csv: {message}")
+  })
+}
+
 test "the picture is printed or saved" with scenarios {
   with_records(() => {
     printed = run_command("draw lots.csv transfers.csv").stdout
@@ -80,6 +96,13 @@ test "the output never replaces the records" with scenarios {
     expect run_command("{each("draw", "suspects")} lots.csv transfers.csv -o {out}")
       == refusal(2, "{out}: the output would replace the records")
     expect read_file("lots.csv") == lots_csv and read_file("transfers.csv") == transfers_csv
+  })
+}
+
+test "a picture that can't be saved is reported" with scenarios {
+  with_records(() => {
+    expect run_command("draw lots.csv transfers.csv -o gone/mill.svg")
+      == refusal(3, "gone/mill.svg: no such file or folder")
   })
 }
 

@@ -21,5 +21,11 @@ expect_exit() {
 ln -s lots.csv link.svg
 expect_exit 2 "$PROGRAM" draw lots.csv transfers.csv -o link.svg
 grep -qF 'B1,bale' lots.csv
+expect_exit 2 "$PROGRAM" draw link.svg transfers.csv -o lots.csv
+grep -qF 'B1,bale' lots.csv
+
+ln transfers.csv hard.svg
+expect_exit 2 "$PROGRAM" draw lots.csv transfers.csv -o hard.svg
+grep -qF 'B1,Y1' hard.svg
 
 expect_exit 3 "$PROGRAM" draw lots.csv transfers.csv -o no/such/folder.svg
