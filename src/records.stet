@@ -35,7 +35,7 @@ pub fn Problem.message(self) -> Text {
 // If `stage_order` is empty, the stages come in the order that they're first listed.
 pub fn read(lots_csv: Str, transfers_csv: Str, stage_order: [Text] = []) -> Mill {
   var stages = Set<Text>(), names = Set<Text>(), lots = List<Lot>()
-  each_row(:lots, lots_csv, ["lot", "stage", "result"], row => {
+  last_line = each_row(:lots, lots_csv, ["lot", "stage", "result"], row => {
     name = name_in(row, "lot")
     if not names.add(name) { fail Problem.repeated_lot(name) }
     stage_name = name_in(row, "stage")
@@ -48,8 +48,11 @@ pub fn read(lots_csv: Str, transfers_csv: Str, stage_order: [Text] = []) -> Mill
     lots.push(Lot { name, stage, mark: mark_in(row) })
   })
 
-  if lots.is_empty() { fail BadRecord { file: :lots, line: 1, problem: :no_lots } }
-  each_row(:transfers, transfers_csv, ["from", "to"], row => {
+  if lots.is_empty() {
+    fail BadRecord { file: :lots, line: last_line, problem: :no_lots }
+  }
+
+  _ = each_row(:transfers, transfers_csv, ["from", "to"], row => {
     from = lot_in(row, "from", names)
     to = lot_in(row, "to", names)
     lots[to].sources.push(from)
@@ -66,21 +69,26 @@ pub fn read(lots_csv: Str, transfers_csv: Str, stage_order: [Text] = []) -> Mill
   Mill.of(ordered.keys(), lots)
 }
 
-// Passes each row to `handle`, and adds the file and the line to any problem.
-fn each_row(file: File, text: Str, columns: [Str], handle: fn(csv.Reader) fails Problem) {
+data Row { header: [Text], cells: [Text] }
+
+// Passes each row to `handle`, and adds the file and the line to any problem. Returns the line of
+// the last row, or of the header if there are none.
+fn each_row(file: File, text: Str, columns: [Str], handle: fn(Row) fails Problem) -> Int {
   var line = 1
   {
-    var reader = csv.named_reader(text, csv.guess_separator(text))
-    reader.rename_columns(name => unicode.trim(name).lower_ascii())
+    var reader = csv.reader(text, separator_in(text, columns))
+    header = next_as_header(edit reader)
+    if not header.is_empty() { line = reader.line }
     for column in columns {
-      if not reader.names.any(name => name == column) { fail Problem.missing_column(column) }
+      count = header.count(name => name == column)
+      if count == 0 { fail Problem.missing_column(column) }
+      if count > 1 { fail Problem.not_csv(:duplicate_column) }
     }
 
-    while reader.next() {
+    while next_row(edit reader) {
       line = reader.line
-
-      // A spreadsheet saves an empty row as a line of separators.
-      if not reader.row.all(cell => cell.is_blank()) { handle(reader) }
+      if reader.row.size != header.size { fail Problem.not_csv(:wrong_cell_count) }
+      handle(Row { header, cells: reader.row })
     }
   } catch e {
     match e {
@@ -92,26 +100,56 @@ fn each_row(file: File, text: Str, columns: [Str], handle: fn(csv.Reader) fails 
       Problem(problem) => fail BadRecord { file, line, problem }
     }
   }
+
+  line
 }
 
-fn cell_in(row: csv.Reader, column: Str) -> Text {
-  cell = unicode.trim(row.get(column) else panic("each_row found the column"))
+// Moves to the next row that isn't empty. A spreadsheet saves an empty row as a line of separators.
+fn next_row(edit reader: csv.Reader) -> Bool {
+  while reader.next() {
+    if not reader.row.all(cell => cell.is_blank()) { return true }
+  }
+
+  false
+}
+
+fn next_as_header(edit reader: csv.Reader) -> List<Text> {
+  if next_row(edit reader) { reader.row.map(name => unicode.trim(name).lower_ascii()) } else { [] }
+}
+
+// The library's guess goes by the shape of the rows, which empty rows can spoil. So it only stands
+// if it finds one of the columns, or no other separator does.
+fn separator_in(text: Str, columns: [Str]) -> csv.Separator {
+  guess = csv.guess_separator(text)
+  separators: [csv.Separator; 5] = [guess, ',', ';', '\t', '|']
+  for separator in separators {
+    var reader = csv.reader(text, separator)
+    header = next_as_header(edit reader) catch csv.ParseError(_) { continue }
+    if header.any(name => columns.has(name)) { return separator }
+  }
+
+  guess
+}
+
+fn cell_in(row: Row, column: Str) -> Text {
+  at = row.header.find_where(name => name == column) else panic("each_row found the column")
+  cell = unicode.trim(row.cells[at])
   if cell.chars.any(c => c.is_unsafe_to_print()) { fail Problem.unprintable(column) }
   cell
 }
 
-fn name_in(row: csv.Reader, column: Str) -> Text {
+fn name_in(row: Row, column: Str) -> Text {
   name = cell_in(row, column)
   if name.is_empty() { fail Problem.blank(column) }
   name
 }
 
-fn lot_in(row: csv.Reader, column: Str, names: Set<Text>) -> Size {
+fn lot_in(row: Row, column: Str, names: Set<Text>) -> Size {
   name = name_in(row, column)
   names.position(name) else fail Problem.unknown_lot(name)
 }
 
-fn mark_in(row: csv.Reader) -> Mark {
+fn mark_in(row: Row) -> Mark {
   word = cell_in(row, "result")
   match word.lower_ascii() {
     "" => :unmarked

@@ -40,6 +40,40 @@ test "a spreadsheet's export is read as it is" {
   expect records.lots[1].mark == :faulty
 }
 
+test "an empty row is skipped, whatever its width, and even above the header" {
+  separator = each(",", ";", "\t", "|")
+  empty = each("", "  ", ",", ",,,,", " , ").replace(",", separator)
+  transfers = each("{empty}\nfrom,to\nB,Y\n", "from,to\n{empty}\nB,Y\n{empty}")
+  expect transfers_of(read(two_lots, transfers.replace(",", separator))) == ["B>Y"]
+}
+
+test "other columns are ignored, even if two have the same name" {
+  expect transfers_of(read(two_lots, "kg,from,kg,to\n220,B,90,Y\n")) == ["B>Y"]
+  expect read(two_lots, "from,to,To\nB,Y,B\n") fails BadRecord {
+    file: :transfers,
+    line: 1,
+    problem: :not_csv(:duplicate_column),
+  }
+}
+
+test "commas in another column's name don't decide the separator" {
+  expect transfers_of(read(two_lots, "from;to;kg, net, dry, total\n")) == []
+}
+
+test "a mistake in the header is reported on the header's line" {
+  expect read("\n\nlot,stage\nB,bale\n", "from,to\n") fails BadRecord {
+    file: :lots,
+    line: 3,
+    problem: :missing_column("result"),
+  }
+
+  expect read("\nlot,stage,result\n", "from,to\n") fails BadRecord {
+    file: :lots,
+    line: 2,
+    problem: :no_lots,
+  }
+}
+
 test "a lot may be listed before its source, and a repeated transfer counts once" {
   records = read("lot,stage,result\nY,yarn,\nA,bale,\nB,bale,\n", "from,to\nA,Y\nB,Y\nA,Y\n")
   expect transfers_of(records) == ["A>Y", "B>Y"]
@@ -58,6 +92,19 @@ test "a bad lot is refused with its line" {
   expect_bad_lots("B,bale,bad\n", 2, :unknown_result("bad"))
   expect_bad_lots("\"B\n1\",bale,\n", 2, :unprintable("lot"))
   expect_bad_lots("A,bale,\nB,bale\n", 3, :not_csv(:wrong_cell_count))
+}
+
+test "a bad transfer is refused with its own line, wherever it is" (
+  sample: Sample,
+  position: u8,
+  gap: Number,
+) {
+  rows = csv_of(sample.transfers()).lines().map(row => "{row}\r\n" + " ,\n".repeat(gap % 3))
+  at = 1 + Int(position) % rows.size
+  above = rows[..at].join("")
+  expect read(sample.lots_csv(), above + "L0,L10\n" + rows[at..].join("")) fails BadRecord(bad)
+    and bad
+      == BadRecord { file: :transfers, line: above.count("\n") + 1, problem: :unknown_lot("L10") }
 }
 
 test "a missing column is refused" {
