@@ -43,11 +43,22 @@ spec fn is_same_lot(before: Lot, after: Lot, moved_to: [Size]) -> Bool {
     }
 }
 
+proof fn names_stay_distinct(before: [Lot], after: [Lot], moved_to: [Size]) {
+  require is_renumbering(before, after, moved_to)
+  claim if before.all_distinct(lot => lot.name) { after.all_distinct(lot => lot.name) }
+
+  pigeonhole_in_range(moved_to, index => index, 0, after.size)
+}
+
 // Takes lots in any order, whose sources are indexes into `lots`, and renumbers them.
 pub fn Mill.of(stages: [Text], lots: [Lot]) -> Mill {
   claim if succeeds { result.stages == stages }
   claim if succeeds {
     any moved_to: List<Size> { is_renumbering(lots, result.lots, moved_to) }
+  }
+
+  claim if succeeds and lots.all_distinct(lot => lot.name) {
+    result.lots.all_distinct(lot => lot.name)
   }
 
   made_from = graph.Graph.of(lots, (edges, lot) => {
@@ -61,6 +72,7 @@ pub fn Mill.of(stages: [Text], lots: [Lot]) -> Mill {
   new_index = positions_in(order)
   sorted = order.map(index => renumbered(lots[index], new_index))
   prove is_renumbering(lots, sorted, new_index)
+  proof names_stay_distinct(lots, sorted, new_index)
   Mill { stages: copy stages, lots: sorted }
 }
 

@@ -32,41 +32,100 @@ pub fn Problem.message(self) -> Text {
   }
 }
 
+// The rows that have been accepted so far. A lot's index is its name's position in `names`, and its
+// stage is a position in `stages`.
+type Ledger { stages: Set<Text> = Set(), names: Set<Text> = Set(), lots: List<Lot> = [] }
+  claim @names.size == @lots.size and @lots.all_distinct(lot => lot.name)
+  claim every index, lot in @lots {
+    lot.name == @names.key_at(index) and lot.stage < @stages.size
+  }
+
+// Adds the lot just as it's given, unless its name is taken.
+fn Ledger.add_lot(edit self, name: Str, stage_name: Str, mark: Mark) {
+  claim fails == any lot in old @lots { lot.name == name }
+  claim if succeeds {
+    @lots.last() is some(lot)
+      and @lots == old @lots + [lot]
+      and lot.name == name
+      and @stages.key_at(lot.stage) == stage_name
+      and lot.mark == mark
+      and lot.sources.is_empty()
+  }
+
+  // The earlier lots' stages keep their meaning.
+  claim (old @stages).items().is_prefix_of(@stages.items())
+
+  if not @names.add(name) { fail Problem.repeated_lot(name) }
+  @stages.add(stage_name)
+  stage = @stages.position(stage_name) else panic("the stage was just added")
+  @lots.push(Lot { name, stage, mark })
+}
+
+// Adds a source to the lot called `to` and changes nothing else, unless a name isn't listed.
+fn Ledger.add_transfer(edit self, from: Str, to: Str) {
+  claim succeeds == (@lots.any(lot => lot.name == from) and @lots.any(lot => lot.name == to))
+  claim identical(@stages, old @stages) and @lots.size == old @lots.size
+  claim every index, lot in @lots {
+    before = (old @lots)[index]
+    lot == Lot { ..before, sources: lot.sources }
+      and if succeeds and lot.name == to {
+        lot.sources.last() is some(source)
+          and @lots.get(source)?.name == from
+          and lot.sources == before.sources + [source]
+      } else {
+        lot.sources == before.sources
+      }
+  }
+
+  source = @names.position(from) else fail Problem.unknown_lot(from)
+  target = @names.position(to) else fail Problem.unknown_lot(to)
+  @lots[target].sources.push(source)
+}
+
+// Renumbers the stages. One with no lots is left out, or every transfer across it would be a
+// reference.
+fn Ledger.order_stages(edit self, stage_order: [Text]) {
+  claim @lots.size == old @lots.size
+  claim every index, lot in @lots {
+    before = (old @lots)[index]
+    lot == Lot { ..before, stage: lot.stage }
+      and @stages.key_at(lot.stage) == (old @stages).key_at(before.stage)
+  }
+
+  ordered = Set.of(stage_order.filter(name => @stages.has(name)))
+  for edit lot in @lots {
+    lot.stage = ordered.position(@stages.key_at(lot.stage)) else panic("each lot's stage was given")
+  }
+
+  @stages = ordered
+}
+
 // If `stage_order` is empty, the stages come in the order that they're first listed.
 pub fn read(lots_csv: Str, transfers_csv: Str, stage_order: [Text] = []) -> Mill {
-  var stages = Set<Text>(), names = Set<Text>(), lots = List<Lot>()
+  // A name in the picture or the report can only mean one lot.
+  claim if succeeds { result.lots.all_distinct(lot => lot.name) }
+
+  var ledger = Ledger {}
   last_line = each_row(:lots, lots_csv, ["lot", "stage", "result"], row => {
     name = name_in(row, "lot")
-    if not names.add(name) { fail Problem.repeated_lot(name) }
     stage_name = name_in(row, "stage")
     if not stage_order.is_empty() and not stage_order.has(stage_name) {
       fail Problem.unknown_stage(stage_name)
     }
 
-    stages.add(stage_name)
-    stage = stages.position(stage_name) else panic("the stage was just added")
-    lots.push(Lot { name, stage, mark: mark_in(row) })
+    ledger.add_lot(name, stage_name, mark_in(row))
   })
 
-  if lots.is_empty() {
+  if ledger.lots.is_empty() {
     fail BadRecord { file: :lots, line: last_line, problem: :no_lots }
   }
 
   _ = each_row(:transfers, transfers_csv, ["from", "to"], row => {
-    from = lot_in(row, "from", names)
-    to = lot_in(row, "to", names)
-    lots[to].sources.push(from)
+    ledger.add_transfer(name_in(row, "from"), name_in(row, "to"))
   })
 
-  if stage_order.is_empty() { return Mill.of(stages.keys(), lots) }
-
-  // A stage with no lots is left out, or every transfer across it would be a reference.
-  ordered = Set.of(stage_order.filter(name => stages.has(name)))
-  for edit lot in lots {
-    lot.stage = ordered.position(stages.key_at(lot.stage)) else panic("each lot's stage was given")
-  }
-
-  Mill.of(ordered.keys(), lots)
+  if not stage_order.is_empty() { ledger.order_stages(stage_order) }
+  Mill.of(ledger.stages.keys(), ledger.lots)
 }
 
 data Row { header: [Text], cells: [Text] }
@@ -142,11 +201,6 @@ fn name_in(row: Row, column: Str) -> Text {
   name = cell_in(row, column)
   if name.is_empty() { fail Problem.blank(column) }
   name
-}
-
-fn lot_in(row: Row, column: Str, names: Set<Text>) -> Size {
-  name = name_in(row, column)
-  names.position(name) else fail Problem.unknown_lot(name)
 }
 
 fn mark_in(row: Row) -> Mark {
