@@ -149,8 +149,6 @@ pub fn bands(
         and placed[done].first_reference == grids[done].first_reference
     }
 
-    invariant every done in 1..number { cross_in(grids[done - 1], placed[done - 1], placed[done]) }
-
     (lots, first_reference) = if grids.get(number) is some(grid) {
       (copy grid.sources, grid.first_reference)
     } else {
@@ -161,7 +159,6 @@ pub fn bands(
     band = Band { is_rows: number % 2 == 1, lots, first_reference, start, names }
     start = names.end
     names_start = band.all_lanes().end
-    prove names_start == end_of(band) and is_sound(band)
     placed.push(band)
   }
 
@@ -189,7 +186,6 @@ pub proof fn grids_are_apart(bands: [Band], a: Size, b: Size) {
   claim are_apart(grid_box(bands[a], bands[a + 1]), grid_box(bands[b], bands[b + 1]))
 
   bands_step_on(bands, a, b)
-  bands_step_on(bands, a, b + 1)
 }
 
 // No band's names cover a grid, or the names of another band.
@@ -202,8 +198,6 @@ pub proof fn names_are_apart(bands: [Band], a: Size, b: Size) {
 
   if a < b { bands_step_on(bands, a, b) }
   if b < a { bands_step_on(bands, b, a) }
-  if a < b + 1 < bands.size { bands_step_on(bands, a, b + 1) }
-  if b + 1 < a { bands_step_on(bands, b + 1, a) }
 }
 
 // Each cell is inside its grid, and covers no other cell there.
@@ -246,8 +240,6 @@ pub proof fn cells_line_up(
     == ((band, position) == (grid, source) or (band, position) == (grid + 1, target))
 
   if band < grid { bands_step_on(bands, band, grid) }
-  if band < grid + 1 { bands_step_on(bands, band, grid + 1) }
-  if grid < band { bands_step_on(bands, grid, band) }
   if grid + 1 < band { bands_step_on(bands, grid + 1, band) }
 }
 

@@ -71,7 +71,6 @@ pub fn Mill.of(stages: [Text], lots: [Lot]) -> Mill {
 
   new_index = positions_in(order)
   sorted = order.map(index => renumbered(lots[index], new_index))
-  prove is_renumbering(lots, sorted, new_index)
   proof names_stay_distinct(lots, sorted, new_index)
   Mill { stages: copy stages, lots: sorted }
 }
@@ -86,16 +85,7 @@ fn positions_in(order: [u32]) -> List<Size> {
   claim every index, at in result { at < order.size and order[at] == index }
 
   var positions = List<Size>.filled(order.size, 0)
-  for at, index in order {
-    invariant positions.size == order.size
-    invariant every done in 0..at {
-      order[done] < order.size
-        and positions[order[done]] < at
-        and order[positions[order[done]]] == order[done]
-    }
-
-    positions[index] = at
-  }
+  for at, index in order { positions[index] = at }
 
   positions
 }

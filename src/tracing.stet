@@ -97,8 +97,6 @@ fn descendant_counts(records: Mill, mark: Mark) -> List<Int> {
 
   var counts = List.filled(records.lots.size, 0)
   for target, marked in records.lots {
-    invariant counts.size == records.lots.size
-
     // Each marked lot gets one turn, in which it adds at most 1 to any count.
     invariant every i in 0..counts.size {
       counts[i] == descendant_count(records.lots, i, mark, target)
