@@ -124,6 +124,10 @@ test "--stages says which way the material flows" with scenarios {
   })
 }
 
+test "--stages may have spaces around its names" {
+  expect stage_names("bale, open end ,yarn") == ["bale", "open end", "yarn"]
+}
+
 test "--stages has to name each stage once" with scenarios {
   with_records(() => {
     expect run_command("draw lots.csv transfers.csv --stages bale,yarn")

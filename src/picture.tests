@@ -143,6 +143,46 @@ test "names and cells are on the page, and don't cover each other" (sample: Samp
   }
 }
 
+test "a cell's tip names its two lots, and just the references are round" (sample: Sample) {
+  picture = draw(sample.mill())
+  seen = look_at(picture)
+  for line in picture.lines().filter(line => line.starts_with("<rect class='cell")) {
+    cell = shape(line)
+    (from, to) = seen.ends_of(cell)
+    expect line.ends_with("<title>{from.name} went into {to.name}</title></rect>")
+    expect (2 * number(line, "rx") == cell.at.width) == from.is_reference
+  }
+}
+
+test "each cell is on one grid, and grids cover no name and no other grid" (sample: Sample) {
+  picture = draw(sample.mill())
+  seen = look_at(picture)
+  grids = picture.lines()
+    .filter(line => line.starts_with("<rect class='grid"))
+    .map(line => shape(line).at)
+  for cell in seen.cells { expect grids.count(grid => overlap(grid, cell.at)) == 1 }
+  for at, grid in grids {
+    expect not grids[..at].any(other => overlap(grid, other))
+    expect not seen.labels.any(label => overlap(grid, label.plate.at))
+  }
+}
+
+test "each name fits in its box" (sample: Sample) {
+  for label in look_at(draw(sample.mill())).labels {
+    room = if label.is_row { label.plate.at.width } else { label.plate.at.height }
+
+    // At 11 pixels, a character of the fixed-width font is 6.6 wide.
+    expect 66 * label.caption.char_count() <= 10 * room
+  }
+}
+
+test "each color that the picture uses is in its style sheet" (sample: Sample) {
+  picture = draw(sample.mill())
+  for line in picture.lines().filter(line => line.starts_with("<rect")) {
+    expect attribute(line, "class").words().any(class => picture.contains("\n.{class} \{ fill: #"))
+  }
+}
+
 test "a name can't put markup in the picture" {
   picture = draw(mill_of("<script&:<b> Y:yarn:faulty", "<script&>Y"))
   expect picture.contains("&lt;script&amp;")
@@ -176,6 +216,7 @@ test "just the suspects' names are highlighted, with their good descendants" (sa
       expect label.caption == "L{lot}{mark} · {sample.good_count(lot)} good"
     } else {
       expect blamed.is_empty() and label.caption == "L{lot}{mark}"
+      expect label.plate.classes[1] == if mark.is_empty() { "pale" } else { sample.marks[lot].name }
     }
   }
 }
