@@ -211,6 +211,13 @@ pub proof fn cells_are_apart(sources: Band, targets: Band, a: (Size, Size), b: (
   }
 }
 
+// Each name is among its band's names, and covers no other name there.
+pub proof fn name_boxes_are_apart(band: Band, a: Size, b: Size) {
+  require is_sound(band), a < band.lots.size, b < band.lots.size
+  claim is_inside(band.name_box(a), band.names_box())
+  claim if a != b { are_apart(band.name_box(a), band.name_box(b)) }
+}
+
 spec fn share_a_row(a: Rectangle, b: Rectangle) -> Bool {
   a.y < b.y + b.height and b.y < a.y + a.height
 }
