@@ -38,21 +38,41 @@ your file is sorted another way, give the order, as in `--stages bale,blend,sliv
 
 ## What's proved, and what's only tested
 
-Proved, for any records that were accepted and any order of the lots, if the program finishes:
+Proved, for any records and any order of the lots, if the program finishes:
 
-- In the grids, each transfer is exactly one cell, which is at its two lots, and there are no other
-  cells (src/layout.stet).
-- A lot has the same position in both grids that share it (src/layout.stet).
-- Each suspect leads to every faulty lot. Each lot that does so is a suspect, unless it's the only
-  faulty lot itself (src/tracing.stet).
-- A lot's counts of good and of faulty descendants include each such lot once (src/tracing.stet).
+- **The records** (src/records.stet, src/mill.stet). Once a row is split into cells, its lot or its
+  transfer is added just as given. That's refused just when the lot's name is taken, or the transfer
+  names an unlisted lot, and no two lots share a name. Applying `--stages`, sorting the lots and
+  merging repeated transfers lose no lot or transfer, add none, and leave each lot its name, stage
+  and mark.
+- **The grids** (src/layout.stet). Each transfer is exactly one cell, which is at its two lots, and
+  there are no other cells. A lot has the same position in both grids that share it.
+- **The page** (src/geometry.stet, src/picture.stet). Two positions get lanes that don't overlap. No
+  grid covers another, no cell covers another, and no name's box covers a grid or another name's.
+  Each cell gets one shape, in a box that's in line with the names of its two lots and with no other
+  lot's. These proofs stop at the boxes that are passed to src/svg.stet.
+- **The suspects** (src/tracing.stet). Each suspect leads to every faulty lot. Each lot that does so
+  is a suspect, unless it's the only faulty lot itself, or none is faulty. A lot's counts of good and
+  of faulty descendants include each such lot once.
+- **The verdict** (src/report.stet). It lists each suspect once and no other lot, by fewest good
+  descendants, then latest stage, then name, and its headline counts them. If there's none, the
+  headline says so, and it lists just the near misses. This stops before the table is written.
+- **The highlighted names** (src/highlights.stet, src/picture.stet). Just the suspects' names get the
+  class for red or amber, and just those with the fewest good descendants get red. A suspect's name
+  is followed by its count of good descendants.
+- **Saving** (src/main.stet). Nothing is drawn or listed for records that were refused. A file is only
+  saved after the system has said that it's neither of the two that were read. That doesn't cover a
+  shell's `>`, or another program that moves the files meanwhile.
 
-Only tested:
+Only tested, mostly by comparing generated mills with a slow model:
 
-- Reading the CSV files, the messages, and that the output never replaces the records.
-- Turning the grids and the findings into pixels, colors and text. The tests read the SVG back, by
-  what each cell lines up with, and compare it with a slow model.
-- Which cells are references, the order of the suspects, and the near misses.
+- Splitting the CSV files into rows and cells, passing each row on, the other refusals, their
+  messages and lines, and the order of the stages.
+- That records with no loop aren't refused as having one, and that a loop that's named is real.
+- Writing the SVG and the report's text, and that each name is drawn. The tests read the SVG back, by
+  what each cell lines up with.
+- Which cells are references, the colors of cells and lanes, the stages' tabs, the panel, and that
+  everything fits on the page.
 - Reordering, which is a heuristic. It finds the blocks in shuffled test mills, but needn't find the
   best order for every mill.
 
