@@ -47,6 +47,11 @@ test "a long season of blends isn't folded" {
   expect has_solid_blocks(shuffled_mill(each(1, 2, 3), 60, 36, 8))
 }
 
+test "rotor yarns, which skip the roving, gather into blocks too" {
+  lots = "S:sliver T:sliver U:sliver R:roving ring:yarn T1:yarn U1:yarn idle:yarn T2:yarn U2:yarn"
+  expect has_solid_blocks(mill_of(lots, "S>R R>ring T>T1 T>T2 U>U1 U>U2"))
+}
+
 test "lots that feed nothing go last" {
   expect ranks(mill_of("A:bale B:bale M:blend", "B>M")) == [1, 0, 0]
 }
