@@ -1,5 +1,6 @@
 import random
-import ./helpers { Sample, mill_of }
+import ./helpers { Sample, has_route, mill_of }
+import ./records { read }
 
 // Blend n takes `bales_each` bales from number `n * step` on, and feeds three yarns of its own.
 // Both files are shuffled.
@@ -50,6 +51,51 @@ test "a long season of blends isn't folded" {
 test "rotor yarns, which skip the roving, gather into blocks too" {
   lots = "S:sliver T:sliver U:sliver R:roving ring:yarn T1:yarn U1:yarn idle:yarn T2:yarn U2:yarn"
   expect has_solid_blocks(mill_of(lots, "S>R R>ring T>T1 T>T2 U>U1 U>U2"))
+}
+
+// How many lots a production line has in each stage. It skips the stages where it has none.
+type Batch = Int where 0 <= it <= 3
+type Line = [Batch; 5]
+
+// Each lot feeds all of its line's lots in the next stage that has any. The lots are shuffled.
+fn mill_of_lines(lines: [Line], seed: u64) -> Mill {
+  var rng = random.new(seed), lots: List<Text> = ["idle,s4,\n"], transfers = "from,to\n"
+  for number, line in lines {
+    var sources = List<Text>()
+    for stage, size in line {
+      if size == 0 { continue }
+      batch = List.filled_by(size, lot => "L{number}.{stage}.{lot}")
+      for lot in batch {
+        lots.push("{lot},s{stage},\n")
+        for source in sources { transfers.add("{source},{lot}\n") }
+      }
+
+      sources = batch
+    }
+  }
+
+  rng.shuffle(edit lots)
+  read("lot,stage,result\n" + lots.join(""), transfers, ["s0", "s1", "s2", "s3", "s4"])
+}
+
+test "each line becomes a block, whichever stages it skips" (lines: [Line; 4], seed: u64) {
+  expect has_solid_blocks(mill_of_lines(lines, seed))
+}
+
+test "in each stage, linked lots are together and larger families come first" (sample: Sample) {
+  both_ways = sample.transfers() + sample.transfers().map(((from, to)) => (to, from))
+  lots = List.filled_by(10, lot => lot)
+  family = lots.map(lot => lots.filter(other => other == lot or has_route(both_ways, lot, other)))
+
+  sorted = sample.mill()
+  rank = ranks(sorted)
+  position = Map.of(sorted.indexes(), index => (copy sorted.lots[index].name, rank[index]))
+  for stage in sample.drawn_stages() {
+    drawn = lots.filter(lot => sample.stage_of(lot) == stage).sorted_by(lot => position["L{lot}"])
+    var met = drawn.map(lot => copy family[lot])
+    met.dedup()
+    expect Set.of(met).size == met.size and met.map(members => -members.size).is_sorted()
+  }
 }
 
 test "lots that feed nothing go last" {
