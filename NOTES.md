@@ -37,5 +37,6 @@
 - A refusal gives the file and the line, but for a loop it names the lots instead. A file that isn't
   UTF-8 counts as one that can't be read, and gets no line.
 - `--stages` has to name each stage that has lots, once. A stage with no lots isn't drawn.
-- Lots that are linked stay together, with the largest family first, so a lot with no transfers
-  comes after them.
+- Lots that any transfer links stay together, with the largest family first, so a lot with no
+  transfers comes after them. Within a family, lots whose sources are all references are sorted by
+  those, after the lots that were fed by the stage before.

@@ -6,17 +6,21 @@ import ./mill { Mill }
 // Sweeps may cycle, so they're counted. They usually settle within a few rounds.
 const rounds = 12
 
-// For each lot, the lots that it shares a cell with. References are left out, since they have
-// their own lanes.
-data Links { earlier: List<List<Size>>, later: List<List<Size>> }
+// The lots that a lot is sorted by on one side. They're all in one stage, `skipped` stages beyond
+// the next.
+data Neighbors { lots: List<Size>, skipped: Int = 0 }
 
-// Each stage's lots in order, and each lot's position in its stage.
-data Order { stages: List<List<Size>>, positions: List<Int> }
+// Each lot's neighbors. A lot follows its references only if nothing in the stage before went into
+// it, so that a stray one can't pull it out of its block.
+data Links { earlier: List<Neighbors>, later: List<Neighbors> }
+
+// Each stage's lots in order, each lot's position in its stage, and the number of its family.
+data Order { stages: List<List<Size>>, positions: List<Int>, families: List<Int> }
 
 // Returns each lot's position in its stage.
 pub fn ranks(records: Mill) -> List<Int> {
   links = links_in(records)
-  var order = first_order(records, links)
+  var order = first_order(records)
   var best = order.positions, least_spread = order.spread(links)
   for sweep in 0..2 * rounds {
     if sweep % 2 == 0 {
@@ -35,39 +39,56 @@ pub fn ranks(records: Mill) -> List<Int> {
   best
 }
 
-fn links_in(records: Mill) -> Links {
-  earlier = records.lots.map(lot => {
-    lot.sources.filter(source => records.lots[source].stage + 1 == lot.stage)
-  })
-
-  var later = List.filled(records.lots.size, List<Size>())
-  for lot, sources in earlier {
-    for source in sources { later[source].push(lot) }
-  }
-
-  Links { earlier, later }
+// A transfer that goes back counts as skipping past the last stage and on from the first.
+fn stages_skipped(records: Mill, from: Size, to: Size) -> Int {
+  (records.lots[to].stage - records.lots[from].stage - 1).floor_mod(records.stages.size)
 }
 
-// Keeps each family of linked lots together, largest first, and walks through it from one of its
-// far ends. Sweeps only refine an order, and would leave a long run of overlapping blends folded.
-fn first_order(records: Mill, links: Links) -> Order {
-  linked = graph.Graph.filled_by(records.lots.size, (edges, lot) => {
-    for other in links.earlier[lot] + links.later[lot] { edges.add(other) }
-  })
+fn is_next_stage(records: Mill, from: Size, to: Size) -> Bool {
+  records.lots[from].stage + 1 == records.lots[to].stage
+}
 
+fn links_in(records: Mill) -> Links {
+  var later = List.filled(records.lots.size, Neighbors { lots: [] })
+  for index, lot in records.lots {
+    for source in lot.sources {
+      if is_next_stage(records, source, index) { later[source].lots.push(index) }
+    }
+  }
+
+  Links { earlier: records.indexes().map(lot => nearest_sources(records, lot)), later }
+}
+
+fn nearest_sources(records: Mill, lot: Size) -> Neighbors {
+  sources = records.lots[lot].sources
+  skipped = sources.map(source => stages_skipped(records, source, lot)).min()
+    else return Neighbors { lots: [] }
+  Neighbors {
+    lots: sources.filter(source => stages_skipped(records, source, lot) == skipped),
+    skipped,
+  }
+}
+
+// Keeps each family of linked lots together. The parts of a family that only references join are
+// each walked alone, or waste that's reused all over the mill would fold them.
+fn first_order(records: Mill) -> Order {
   var order = Order {
     stages: List.filled(records.stages.size, List<Size>()),
     positions: List.filled(records.lots.size, 0),
+    families: List.filled(records.lots.size, 0),
   }
 
-  // Both walks keep their marks, so that each family only costs its own size.
-  var scouted = List.filled(records.lots.size, false)
-  var placed = List.filled(records.lots.size, false)
-  for family in linked.connected_components().to_lists().sorted_by(family => -family.size) {
-    // allow(slow-guard): the list of starts has one lot.
-    far_end = linked.mark_reached(edit scouted, [family[0]], (_, _) => true).last()
-      else panic("a family has a lot")
-    for lot in linked.mark_reached(edit placed, [Int(far_end)], (_, _) => true) {
+  var steps = List.filled(records.lots.size, 0)
+  for number, family in walks(records, (_, _) => true) {
+    for step, lot in family {
+      order.families[lot] = number
+      steps[lot] = step
+    }
+  }
+
+  parts = walks(records, (from, to) => is_next_stage(records, from, to))
+  for part in parts.sorted_by(part => (order.families[part[0]], steps[part[0]])) {
+    for lot in part {
       edit stage = order.stages[records.lots[lot].stage]
       order.positions[lot] = stage.size
       stage.push(lot)
@@ -77,27 +98,58 @@ fn first_order(records: Mill, links: Links) -> Order {
   order
 }
 
+// Each group of lots that the chosen transfers link, largest first, as walked from one of its far
+// ends. Sweeps only refine an order, and would leave a long run of overlapping blends folded.
+fn walks(records: Mill, is_chosen: fn(Size, Size) -> Bool) -> List<List<u32>> {
+  var others = List.filled(records.lots.size, List<Size>())
+  for index, lot in records.lots {
+    for source in lot.sources {
+      if not is_chosen(source, index) { continue }
+      others[index].push(source)
+      others[source].push(index)
+    }
+  }
+
+  linked = graph.Graph.of(others, (edges, lots) => {
+    for other in lots { edges.add(other) }
+  })
+
+  // Both walks keep their marks, so that each group only costs its own size.
+  var scouted = List.filled(records.lots.size, false)
+  var placed = List.filled(records.lots.size, false)
+  var found = List<List<u32>>()
+  for group in linked.connected_components().to_lists().sorted_by(group => -group.size) {
+    // allow(slow-guard): the list of starts has one lot.
+    far_end = linked.mark_reached(edit scouted, [group[0]], (_, _) => true).last()
+      else panic("a group has a lot")
+    found.push(linked.mark_reached(edit placed, [Int(far_end)], (_, _) => true))
+  }
+
+  found
+}
+
 // Sorts a stage by the mean position of each lot's neighbors on one side. Lots with the same
-// neighbors end up side by side, and a lot with none stays where it is.
-fn Order.sort_stage(edit self, stage: Int, neighbors: [List<Size>]) {
+// neighbors end up side by side, and a lot with none stays where it is. Within a family, lots that
+// follow references come last, as the references' lanes do.
+fn Order.sort_stage(edit self, stage: Int, neighbors: [Neighbors]) {
   var slots = List<Int>(), moving = List<(F64, List<Int>, Size)>()
   for slot, lot in @stages[stage] {
-    if neighbors[lot].is_empty() { continue }
-    cells = neighbors[lot].map(other => @positions[other]).sorted()
+    if neighbors[lot].lots.is_empty() { continue }
+    cells = neighbors[lot].lots.map(other => @positions[other]).sorted()
     slots.push(slot)
     moving.push((F64(cells.sum()) / F64(cells.size), cells, lot))
   }
 
-  moving.sort_by(entry => (entry.0, entry.1[..]))
+  moving.sort_by(((mean, cells, lot)) => (@families[lot], neighbors[lot].skipped, mean, cells[..]))
   for at, (_, _, lot) in moving {
     @stages[stage][slots[at]] = lot
     @positions[lot] = slots[at]
   }
 }
 
-// The distance from first cell to last, added up over every row and column of every grid.
+// The distance from a lot's first neighbor to its last, added up over both sides of every lot.
 fn Order.spread(self, links: Links) -> Int {
-  links.earlier.sum(lots => @span_of(lots)) + links.later.sum(lots => @span_of(lots))
+  links.earlier.sum(side => @span_of(side.lots)) + links.later.sum(side => @span_of(side.lots))
 }
 
 fn Order.span_of(self, lots: [Size]) -> Int {

@@ -1,5 +1,6 @@
 import random
 import ./helpers { Sample, has_route, mill_of }
+import ./mill { Lot }
 import ./records { read }
 
 // Blend n takes `bales_each` bales from number `n * step` on, and feeds three yarns of its own.
@@ -46,6 +47,23 @@ test "blends that carry bales over become one band" (seed: u64) {
 
 test "a long season of blends isn't folded" {
   expect has_solid_blocks(shuffled_mill(each(1, 2, 3), 60, 36, 8))
+}
+
+test "waste that goes back into every blend doesn't fold the band" (seed: u64) {
+  season = shuffled_mill(seed, 12, 6, 2)
+  waste = season.lots.size
+  var lots = season.lots + [Lot { name: "waste", stage: 2, mark: :unmarked }]
+  for edit lot in lots {
+    if lot.stage == 1 { lot.sources.push(waste) }
+  }
+
+  // The bales are the first stage, and each blend's should still be side by side.
+  reused = Mill.of(season.stages, lots)
+  position = ranks(reused)
+  for lot in reused.lots {
+    bales = lot.sources.filter(source => reused.lots[source].stage == 0)
+    expect is_run(bales.map(bale => position[bale]))
+  }
 }
 
 test "rotor yarns, which skip the roving, gather into blocks too" {
