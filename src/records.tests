@@ -60,6 +60,11 @@ test "commas in another column's name don't decide the separator" {
   expect transfers_of(read(two_lots, "from;to;kg, net, dry, total\n")) == []
 }
 
+test "a needed name inside another column's name doesn't decide the separator" {
+  lots = "lot|stage|result|gin, lot, bale, year\nB|bale||Acme, 4, 17, 2026\n"
+  expect read(lots, "from,to\n").lots.map(lot => copy lot.name) == ["B"]
+}
+
 test "a mistake in the header is reported on the header's line" {
   expect read("\n\nlot,stage\nB,bale\n", "from,to\n") fails BadRecord {
     file: :lots,
