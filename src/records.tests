@@ -65,6 +65,41 @@ test "a needed name inside another column's name doesn't decide the separator" {
   expect read(lots, "from,to\n").lots.map(lot => copy lot.name) == ["B"]
 }
 
+table Divider | char: csv.Separator {
+  comma       | ','
+  semicolon   | ';'
+  tab         | '\t'
+  bar         | '|'
+}
+
+// These leave out "result", since a header that has all three names by two separators is ambiguous.
+type Word = lot | stage | gin
+
+// An unused column, whose name and cells are lists. It goes before the others if `is_first`.
+data Extra { divider: Divider, words: [Word?; 6], is_first: Bool }
+
+fn Extra.added_to(self, row: [Text], is_header: Bool) -> List<Text> {
+  words = @words.filter_map(word => word).map(word => if is_header { "{word.name}" } else { "1" })
+  cell: List<Text> = [(["see"] + words + ["below"]).join("{Char(@divider.char)}")]
+  if @is_first { cell + row } else { row + cell }
+}
+
+test "the records are the same with any separator and any other column" (
+  sample: Sample,
+  divider: Divider,
+  extra: Extra,
+  has_empty_rows: Bool,
+) {
+  var writer = csv.Writer.for_programs(divider.char)
+  for number, row in csv.rows(sample.lots_csv(), ',') {
+    if has_empty_rows { writer.write_row([" "]) }
+    writer.write_row(extra.added_to(row, number == 0))
+  }
+
+  expect read(writer.take_text(), csv_of(sample.transfers()), sample.stage_option())
+    == sample.mill()
+}
+
 test "a mistake in the header is reported on the header's line" {
   expect read("\n\nlot,stage\nB,bale\n", "from,to\n") fails BadRecord {
     file: :lots,
