@@ -28,9 +28,10 @@
   lists the first 20, and its staircase highlights them all.
 - If no source leads to every faulty lot, those that lead to the most are listed as near misses.
   They aren't highlighted, and the exit code is 0.
-- Cells may be separated by commas, semicolons, tabs or bars. Spaces around a cell are dropped, but
-  none may stand outside its quotes. Empty rows are skipped, whatever their width, and the first
-  other row is the header. Case matters in the names of lots and stages, but not in headers or results.
+- Cells may be separated by commas, semicolons, tabs or bars, whichever finds the most of the needed
+  columns in the header. Spaces around a cell are dropped, but none may stand outside its quotes.
+  Empty rows are skipped, whatever their width, and the first other row is the header. Case matters
+  in the names of lots and stages, but not in headers or results.
 - These are refused: no lots, a lot that's listed twice, a blank name, a name with a control
   character, an unknown result, a transfer that names an unlisted lot, a row that isn't as wide as
   the header, a needed column that's missing or repeated, and a loop of transfers.

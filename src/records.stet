@@ -176,18 +176,18 @@ fn next_as_header(edit reader: csv.Reader) -> List<Text> {
   if next_row(edit reader) { reader.row.map(name => unicode.trim(name).lower_ascii()) } else { [] }
 }
 
-// The library's guess goes by the shape of the rows, which empty rows can spoil. So it only stands
-// if it finds one of the columns, or no other separator does.
+// The separator that finds the most of the columns. The library's guess only breaks a tie, since it
+// goes by the shape of the rows, which empty rows and lists in other columns can spoil.
 fn separator_in(text: Str, columns: [Str]) -> csv.Separator {
-  guess = csv.guess_separator(text)
-  separators: [csv.Separator; 5] = [guess, ',', ';', '\t', '|']
-  for separator in separators {
-    var reader = csv.reader(text, separator)
-    header = next_as_header(edit reader) catch csv.ParseError(_) { continue }
-    if header.any(name => columns.has(name)) { return separator }
-  }
+  separators: [csv.Separator; 5] = [csv.guess_separator(text), ',', ';', '\t', '|']
+  separators.max_by(separator => columns_found(text, separator, columns))
+    else panic("there are separators")
+}
 
-  guess
+fn columns_found(text: Str, separator: csv.Separator, columns: [Str]) -> Int {
+  var reader = csv.reader(text, separator)
+  header = next_as_header(edit reader) catch csv.ParseError(_) { return 0 }
+  columns.count(column => header.has(column))
 }
 
 fn cell_in(row: Row, column: Str) -> Text {
