@@ -81,6 +81,15 @@ test "each kind of bad lot has its own message, and nothing is drawn" with scena
   })
 }
 
+test "a file that isn't UTF-8 is refused with its line" with scenarios {
+  with_records(() => {
+    // This is how Excel's plain CSV format saves "Cañete" on a Western computer.
+    write_file("excel.csv", concat(["from,to,note\r\nB1,M1,\r\nB2,M1,Ca", [0xf1], "ete\r\n"]))
+    expect run_command("draw lots.csv excel.csv")
+      == refusal(2, "excel.csv: line 3: this isn't UTF-8, so save the file as CSV in UTF-8")
+  })
+}
+
 test "the picture is printed or saved" with scenarios {
   with_records(() => {
     printed = run_command("draw lots.csv transfers.csv").stdout
