@@ -90,6 +90,23 @@ test "a file that isn't UTF-8 is refused with its line" with scenarios {
   })
 }
 
+test "a stray byte anywhere in either file is refused with its line" (
+  in_lots: Bool,
+  position: u8,
+  byte: u8,
+) with scenarios {
+  (file, text) = if in_lots { ("lots.csv", lots_csv) } else { ("transfers.csv", transfers_csv) }
+  at = Int(position) % (text.size + 1)
+  line = text[..at].count("\n") + 1
+  with_records(() => {
+    // No byte from 0x80 up is UTF-8 by itself.
+    write_file(file, concat([text[..at], [byte | 0x80], text[at..]]))
+    refused = run_command("draw lots.csv transfers.csv")
+    expect refused.exit_code == 2 and refused.stdout == ""
+    expect refused.stderr.starts_with("staircase: {file}: line {line}: ")
+  })
+}
+
 test "the picture is printed or saved" with scenarios {
   with_records(() => {
     printed = run_command("draw lots.csv transfers.csv").stdout
