@@ -36,7 +36,7 @@
   character, an unknown result, a transfer that names an unlisted lot, a row that isn't as wide as
   the header, a needed column that's missing or repeated, and a loop of transfers.
 - A refusal gives the file and the line, but for a loop it names the lots instead. A file that isn't
-  UTF-8 counts as one that can't be read, and gets no line.
+  UTF-8 gets the line of its first bad byte, and the exit code of a file that can't be read.
 - `--stages` has to name each stage that has lots, once. A stage with no lots isn't drawn.
 - Lots that any transfer links stay together, with the largest family first, so a lot with no
   transfers comes after them. Within a family, lots whose sources are all references are sorted by

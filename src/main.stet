@@ -11,7 +11,7 @@ import ./report
 // Nothing is saved until the system has said that it's none of the files that were read.
 claim before io.save_or_print(out, _) {
   if out is some(path) {
-    every io.read_text(input, _) returned _ { io.is_same_file(path, input) returned false }
+    every io.read(input, _) returned _ { io.is_same_file(path, input) returned false }
   }
 }
 
@@ -19,7 +19,7 @@ claim before io.save_or_print(out, _) {
 claim before io.save_or_print(_, _) { records.read returned _ and records.read never failed }
 
 // There's no other way to read or to change a file.
-claim never uses files except [io.read_text, io.is_same_file, io.save_or_print]
+claim never uses files except [io.read, io.is_same_file, io.save_or_print]
 
 // Follows yarn complaints back through a spinning mill's lots.
 type Command =
@@ -57,9 +57,17 @@ const cannot_start: u8 = 2
 const output_lost: u8 = 3
 
 fn read_input(file: cli.File) -> Text {
-  io.read_text(file.path()) catch e {
+  bytes = io.read(file.path()) catch e {
     fail Stop { exit_code: cannot_start, message: "{e.unquoted()}" }
   }
+
+  if bytes.find_invalid_utf8() is some(at) {
+    line = bytes[..at].count(byte => byte == '\n') + 1
+    message = "{file}: line {line}: this isn't UTF-8, so save the file as CSV in UTF-8"
+    fail Stop { exit_code: cannot_start, message }
+  }
+
+  bytes.into_text() else panic("the bytes are UTF-8")
 }
 
 fn load(options: Options) -> Mill {
