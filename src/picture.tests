@@ -189,6 +189,13 @@ test "a name can't put markup in the picture" {
   expect not picture.contains("<script") and not picture.contains("<b>")
 }
 
+// Without the left-to-right mark, a browser draws the next number on the far side of the name.
+test "a name in Arabic doesn't change places with the numbers after it" {
+  picture = draw(mill_of("قطن:بالة Y:yarn:faulty", "قطن>Y"))
+  expect picture.contains(">قطن\u{200e} · 0 good<")
+  expect picture.contains(">قطن\u{200e}  بالة\u{200e}        1 of 1 ")
+}
+
 fn number_of(label: Label) -> Int { label.name[1..].to_int() else panic("names are L0 to L9") }
 
 // The class that the spec's words give to a lot's name, if it's a suspect.
