@@ -1,4 +1,5 @@
 // These tests read the SVG as a person would: by what each cell lines up with.
+import unicode
 import ./helpers { Sample, mill_of, single_spaced }
 
 data Shape { classes: List<Text>, at: Rectangle }
@@ -194,6 +195,45 @@ test "a name in Arabic doesn't change places with the numbers after it" {
   picture = draw(mill_of("قطن:بالة Y:yarn:faulty", "قطن>Y"))
   expect picture.contains(">قطن\u{200e} · 0 good<")
   expect picture.contains(">قطن\u{200e}  بالة\u{200e}        1 of 1 ")
+}
+
+table Alphabet | letters: Str {
+  latin        | "lot"
+  arabic       | "قطن"
+  urdu         | "کپاس"
+  hebrew       | "כותנה"
+  thaana       | "ކަފަ"
+}
+
+// Whether each right-to-left run ends before the next space. Only a left-to-right letter or mark
+// ends one, and until then, whatever follows is drawn to its left.
+fn keeps_its_order(line: Str) -> Bool {
+  var is_reversed = false
+  for c in line.chars {
+    if c is 'a'..='z' | 'A'..='Z' | '\u{200e}' { is_reversed = false }
+    if unicode.script(c) is :arabic | :hebrew | :thaana { is_reversed = true }
+    if c == ' ' and is_reversed { return false }
+  }
+
+  true
+}
+
+test "words stay in order in the picture and the report, in any alphabet" (
+  sample: Sample,
+  of_lots: [Alphabet; 10],
+  of_stages: Alphabet,
+) {
+  var renamed = sample.mill()
+  renamed.stages = renamed.stages.map(stage => "{stage}{of_stages.letters}")
+  for index in 0..10 {
+    renamed.lots[index].name = "{of_lots[index].letters}-{index}"
+  }
+
+  for line in draw(renamed).lines() {
+    if line.starts_with("<text") { expect keeps_its_order(line) }
+  }
+
+  for line in report.text(renamed).lines() { expect keeps_its_order(line) }
 }
 
 fn number_of(label: Label) -> Int { label.name[1..].to_int() else panic("names are L0 to L9") }
