@@ -37,6 +37,8 @@
   the header, a needed column that's missing or repeated, and a loop of transfers.
 - A refusal gives the file and the line, but for a loop it names the lots instead. A file that isn't
   UTF-8 gets the line of its first bad byte, and the exit code of a file that can't be read.
+- In the picture and the list of suspects, an invisible left-to-right mark (U+200E) follows a name
+  in Arabic, Hebrew or another right-to-left script, to keep it in its place.
 - `--stages` has to name each stage that has lots, once. A stage with no lots isn't drawn.
 - Lots that any transfer links stay together, with the largest family first, so a lot with no
   transfers comes after them. Within a family, lots whose sources are all references are sorted by

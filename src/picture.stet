@@ -1,5 +1,6 @@
 // Draws the staircase as SVG.
 import markup
+import ./direction
 import ./geometry { Band, Rectangle, Span }
 import ./highlights { Highlight }
 import ./layout { Grid }
@@ -92,7 +93,7 @@ fn caption(subject: Subject, index: Size) -> Text {
   }
 
   count = if found.is_suspect { " · {found.good_count.with_commas()} good" } else { "" }
-  "{lot.name}{mark}{count}"
+  "{direction.closed(lot.name)}{mark}{count}"
 }
 
 // The background of the grid where two bands cross, with a hairline between its lanes.

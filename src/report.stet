@@ -1,5 +1,6 @@
 // The findings in words.
 import unicode
+import ./direction
 import ./mill { Mill }
 import ./tracing { Finding }
 
@@ -66,18 +67,34 @@ pub fn verdict(records: Mill, found: [Finding]) -> Verdict {
 // A line of titles and then a line for each of `lots`, in columns.
 pub fn lot_table(records: Mill, found: [Finding], lots: [Size]) -> Text {
   complaints = records.count_marked(:faulty).with_commas()
-  var rows: List<List<Text>> = [["lot", "stage", "faulty lots", "good descendants"]]
+  var rows: List<[Text; 4]> = [["lot", "stage", "faulty lots", "good descendants"]]
   for index in lots {
     lot = records.lots[index]
     rows.push([
-      lot.name,
-      records.stages[lot.stage],
+      direction.closed(lot.name),
+      direction.closed(records.stages[lot.stage]),
       "{tracing.complaints_explained(lot, found[index]).with_commas()} of {complaints}",
       found[index].good_count.with_commas(),
     ])
   }
 
-  unicode.format_table(rows, [:left, :left, :right, :right])
+  in_columns(rows)
+}
+
+// Aligns two columns of names to the left, and two of numbers to the right. unicode.format_table
+// would drop the marks that close right-to-left names.
+fn in_columns(rows: [[Text; 4]]) -> Text {
+  var widths = [0; 4], text = ""
+  for row in rows {
+    for at, cell in row { widths[at] = max(widths[at], unicode.display_width(cell)) }
+  }
+
+  for row in rows {
+    text.add("{unicode.pad_end(row[0], widths[0])}  {unicode.pad_end(row[1], widths[1])}  ")
+    text.add("{unicode.pad_start(row[2], widths[2])}  {unicode.pad_start(row[3], widths[3])}\n")
+  }
+
+  text
 }
 
 pub fn text(records: Mill) -> Text {
