@@ -78,5 +78,5 @@ Only tested, mostly by comparing generated mills with a slow model:
 
 Checked on every run: no lot is recorded as going into itself, by any route.
 
-Drawing 47,000 lots takes about a second. The time grows with the lots times the marked lots, so
-470,000 lots, of which 150,000 are marked, take about a minute.
+Drawing 47,000 lots takes about half a second. The time grows with the lots times the marked lots, so
+listing the suspects for 470,000 lots, of which 150,000 are marked, takes from 2 to 12 seconds.

@@ -36,6 +36,10 @@ pub spec fn is_common_source(lots: [Lot], from: Int) -> Bool {
   }) and any to in 0..lots.size { lots[to].mark == :faulty and to != from }
 }
 
+spec fn is_marked_descendant(lots: [Lot], from: Int, mark: Mark, to: Int) -> Bool {
+  is_marked(lots, to, mark) and to != from and leads_to(lots, from, to)
+}
+
 // How many of the lots before `end` have this mark and descend from `from`. This counts lots, and
 // not the routes to them.
 spec fn descendant_count(lots: [Lot], from: Int, mark: Mark, end: Int) -> Int {
@@ -43,68 +47,131 @@ spec fn descendant_count(lots: [Lot], from: Int, mark: Mark, end: Int) -> Int {
 
   if end <= 0 { return 0 }
   last = end - 1
-  descendant_count(lots, from, mark, last)
-    + Int(is_marked(lots, last, mark) and last != from and leads_to(lots, from, last))
+  descendant_count(lots, from, mark, last) + Int(is_marked_descendant(lots, from, mark, last))
 }
 
 pub spec fn good_descendants(lots: [Lot], from: Int) -> Int {
   descendant_count(lots, from, :good, lots.size)
 }
 
-// Flags `target` and each lot that leads to it.
-fn ancestry(records: Mill, target: Size) -> List<Bool> {
-  require target < records.lots.size
-  claim result.size == records.lots.size
-  claim every lot in 0..result.size { result[lot] == leads_to(records.lots, lot, target) }
+// Marked lots are followed back in batches, with one bit of a word for each lot in the batch.
+const batch_size = 64
 
+// Whether a word's bits say which lots of the batch from `first` are marked descendants of `from`.
+spec fn flags_descendants(word: u64, lots: [Lot], from: Int, mark: Mark, first: Int) -> Bool {
+  every bit in 0..64 {
+    has_bit(word, bit) == is_marked_descendant(lots, from, mark, first + bit)
+  }
+}
+
+// Returns a word for each lot up to the end of the batch. Later lots can't lead to it.
+fn batch_descendants(records: Mill, mark: Mark, first: Size) -> List<u64> {
   spec lots = records.lots
-  var leads = List.filled(records.lots.size, false)
-  leads[target] = true
-  for lot in reverse 0..target + 1 {
-    invariant every i in 0..lots.size {
-      if leads[i] { leads_to(lots, i, target) }
-    }
+  claim result.size == min(first + batch_size, lots.size)
+  claim every lot, word in result { flags_descendants(word, lots, lot, mark, first) }
 
-    invariant every next in lot..lots.size {
-      if leads_to(lots, next, target) {
-        leads[next] and every source in lots[next].sources { leads[source] }
+  end = min(first + batch_size, records.lots.size)
+  var words = List.filled(end, u64(0))
+  for lot in reverse 0..end {
+    // A bit is only set for a true descendant.
+    invariant every i in 0..end {
+      every bit in 0..64 {
+        if has_bit(words[i], bit) { is_marked_descendant(lots, i, mark, first + bit) }
       }
     }
 
-    prove leads[lot] == leads_to(lots, lot, target)
-    if not leads[lot] { continue }
-    spec before = leads
+    // Each lot that's done has passed all that it leads to on to its sources.
+    invariant every next in lot..end {
+      every bit in 0..64 {
+        if is_marked(lots, first + bit, mark) and leads_to(lots, next, first + bit) {
+          (next == first + bit or has_bit(words[next], bit))
+            and every source in lots[next].sources { has_bit(words[source], bit) }
+        }
+      }
+    }
+
+    var passed = words[lot]
+    if lot >= first and records.lots[lot].mark == mark { passed |= u64(1) << (lot - first) }
+    prove every bit in 0..64 {
+      has_bit(passed, bit)
+        == (is_marked(lots, first + bit, mark) and leads_to(lots, lot, first + bit))
+    }
+
+    if passed == 0 { continue }
+    spec before = words
     for at, source in records.lots[lot].sources {
-      invariant every i in 0..lots.size {
-        if before[i] { leads[i] }
+      invariant every i in 0..end {
+        words[i] == if lots[lot].sources[..at].has(i) { before[i] | passed } else { before[i] }
       }
 
-      invariant every done in 0..at { leads[lots[lot].sources[done]] }
-
-      leads[source] = true
+      words[source] |= passed
     }
   }
 
-  leads
+  words
+}
+
+// Counting the bits from `bit` on counts the rest of the batch's marked descendants.
+proof fn bits_are_counted(word: u64, lots: [Lot], from: Int, mark: Mark, first: Size, bit: Size) {
+  require flags_descendants(word, lots, from, mark, first), bit < 64
+  decreases 64 - bit
+  claim descendant_count(lots, from, mark, first + bit) + (word >> bit).count_ones()
+    == descendant_count(lots, from, mark, first + 64)
+
+  prove (word >> bit).count_ones()
+    == Int(has_bit(word, bit)) + (word >> bit >> 1).count_ones() by bits
+
+  if bit < 63 { bits_are_counted(word, lots, from, mark, first, bit + 1) }
+}
+
+// Nothing is counted for a stretch of lots in which none is a marked descendant.
+proof fn count_stays(lots: [Lot], from: Int, mark: Mark, start: Size, end: Size) {
+  require start <= end, every to in start..end { not is_marked_descendant(lots, from, mark, to) }
+  decreases end
+  claim descendant_count(lots, from, mark, end) == descendant_count(lots, from, mark, start)
+
+  if start < end { count_stays(lots, from, mark, start, end - 1) }
 }
 
 // For each lot, how many of its descendants have this mark.
 fn descendant_counts(records: Mill, mark: Mark) -> List<Int> {
-  claim result.size == records.lots.size
-  claim every lot in 0..result.size {
-    result[lot] == descendant_count(records.lots, lot, mark, records.lots.size)
-  }
+  spec lots = records.lots
+  claim result.size == lots.size
+  claim every lot in 0..result.size { result[lot] == descendant_count(lots, lot, mark, lots.size) }
 
-  var counts = List.filled(records.lots.size, 0)
-  for target, marked in records.lots {
-    // Each marked lot gets one turn, in which it adds at most 1 to any count.
-    invariant every i in 0..counts.size {
-      counts[i] == descendant_count(records.lots, i, mark, target)
+  var counts = List.filled(records.lots.size, 0), first = 0
+  while first < records.lots.size {
+    // Each marked lot is in one batch, in which it adds at most 1 to any count.
+    invariant first >= 0
+      and every i in 0..counts.size { counts[i] == descendant_count(lots, i, mark, first) }
+
+    if records.lots[first].mark != mark {
+      first += 1
+      continue
     }
 
-    if marked.mark != mark { continue }
-    leads = ancestry(records, target)
-    for lot in 0..target { counts[lot] += Int(leads[lot]) }
+    words = batch_descendants(records, mark, first)
+    prove every lot, word in words {
+      descendant_count(lots, lot, mark, first) + word.count_ones()
+        == descendant_count(lots, lot, mark, first + 64)
+    } by {
+      bits_are_counted(word, lots, lot, mark, first, 0)
+    }
+
+    prove every lot in words.size..lots.size {
+      descendant_count(lots, lot, mark, first) == descendant_count(lots, lot, mark, first + 64)
+    } by {
+      count_stays(lots, lot, mark, first, first + 64)
+    }
+
+    for lot, word in words { counts[lot] += word.count_ones() }
+    first += batch_size
+  }
+
+  prove every lot in 0..lots.size {
+    descendant_count(lots, lot, mark, first) == descendant_count(lots, lot, mark, lots.size)
+  } by {
+    count_stays(lots, lot, mark, lots.size, first)
   }
 
   counts

@@ -37,6 +37,14 @@ test "a good lot isn't its own descendant" {
   expect suspects("Y:yarn:good C:cone:faulty", "Y>C") == ["Y 0"]
 }
 
+test "descendants are counted once on either side of a batch's edge" {
+  size = each(63, 64, 65, 128, 129)
+  chain = List.filled_by(size, n => "G{n}:yarn:good ").join("")
+  links = List.filled_by(size - 1, n => "G{n}>G{n + 1} B>G{n} ").join("")
+  records = mill_of("B:bale {chain}", links)
+  expect findings(records).map(found => found.good_count) == List.filled_by(size + 1, n => size - n)
+}
+
 test "the findings match a slow model" (sample: Sample) {
   records = sample.mill()
   found = findings(records)
