@@ -118,19 +118,7 @@ proof fn bits_are_counted(word: u64, lots: [Lot], from: Int, mark: Mark, first: 
   claim descendant_count(lots, from, mark, first + bit) + (word >> bit).count_ones()
     == descendant_count(lots, from, mark, first + 64)
 
-  prove (word >> bit).count_ones()
-    == Int(has_bit(word, bit)) + (word >> bit >> 1).count_ones() by bits
-
   if bit < 63 { bits_are_counted(word, lots, from, mark, first, bit + 1) }
-}
-
-// Nothing is counted for a stretch of lots in which none is a marked descendant.
-proof fn count_stays(lots: [Lot], from: Int, mark: Mark, start: Size, end: Size) {
-  require start <= end, every to in start..end { not is_marked_descendant(lots, from, mark, to) }
-  decreases end
-  claim descendant_count(lots, from, mark, end) == descendant_count(lots, from, mark, start)
-
-  if start < end { count_stays(lots, from, mark, start, end - 1) }
 }
 
 // For each lot, how many of its descendants have this mark.
@@ -158,20 +146,8 @@ fn descendant_counts(records: Mill, mark: Mark) -> List<Int> {
       bits_are_counted(word, lots, lot, mark, first, 0)
     }
 
-    prove every lot in words.size..lots.size {
-      descendant_count(lots, lot, mark, first) == descendant_count(lots, lot, mark, first + 64)
-    } by {
-      count_stays(lots, lot, mark, first, first + 64)
-    }
-
     for lot, word in words { counts[lot] += word.count_ones() }
     first += batch_size
-  }
-
-  prove every lot in 0..lots.size {
-    descendant_count(lots, lot, mark, first) == descendant_count(lots, lot, mark, lots.size)
-  } by {
-    count_stays(lots, lot, mark, lots.size, first)
   }
 
   counts
