@@ -10,6 +10,18 @@
 - **What if the same transfer is recorded twice,** as for two deliveries? Both rows share one cell.
 - **What if material goes back a stage, or stays in its stage,** as reused waste and rework do? It
   gets a reference cell, like material that skipped a stage.
+- **Should a cell that runs over several lines be refused?** It's accepted in a column that isn't
+  used, as a spreadsheet's notes need. But a ditto mark (`"`) that's typed by hand on two rows makes
+  one such cell, and the rows after the first, up to and including the second, are lost with no
+  warning. That can change the suspects. Refusing would stop it, and would refuse long notes too.
+- **Are two names that look alike one lot?** They're compared exactly. So a lot that's listed again
+  with an invisible character, or with its accent typed another way, is a second lot, which can hide
+  a common suspect. The alternative is to refuse the second name.
+- **Should the order of the stages be worked out from the transfers?** It's the order that they're
+  first listed, unless `--stages` is given. If the first lots listed skip a stage, that stage is
+  drawn too late and its transfers become references. The same lots are suspects.
+- **How good do the blocks have to be?** One lot that goes into every blend can fold a season of
+  overlapping blends, so that two stretches of it are interleaved. Every cell is still right.
 
 ## Rules that must always hold
 1. Each transfer that I recorded is exactly one cell, and no cell shows a transfer that I didn't.

@@ -42,18 +42,18 @@ Proved, for any records and any order of the lots, if the program finishes:
 
 - **The records** (src/records.stet, src/mill.stet). Once a row is split into cells, its lot or its
   transfer is added just as given. That's refused just when the lot's name is taken, or the transfer
-  names an unlisted lot, and no two lots share a name. Applying `--stages`, sorting the lots and
-  merging repeated transfers lose no lot or transfer, add none, and leave each lot its name, stage
-  and mark.
+  names an unlisted lot, and no two lots share a name, though two names may look alike. Applying
+  `--stages`, sorting the lots and merging repeated transfers lose no lot or transfer, add none, and
+  leave each lot its name, stage and mark.
 - **The grids** (src/layout.stet). Each transfer is exactly one cell, which is at its two lots, and
   there are no other cells. A lot has the same position in both grids that share it.
 - **The page** (src/geometry.stet, src/picture.stet). Two positions get lanes that don't overlap. No
   grid covers another, no cell covers another, and no name's box covers a grid or another name's.
   Each cell gets one shape, in a box that's in line with the names of its two lots and with no other
   lot's. These proofs stop at the boxes that are passed to src/svg.stet.
-- **The suspects** (src/tracing.stet). Each suspect leads to every faulty lot. Each lot that does so
-  is a suspect, unless it's the only faulty lot itself, or none is faulty. A lot's counts of good and
-  of faulty descendants include each such lot once.
+- **The suspects** (src/tracing.stet). Each suspect leads to every faulty lot other than itself.
+  Each lot that does so is a suspect, unless no other lot is faulty. A lot's counts of good and of
+  faulty descendants include each such lot once.
 - **The verdict** (src/report.stet). It lists each suspect once and no other lot, by fewest good
   descendants, then latest stage, then name, and its headline counts them. If there's none, the
   headline says so, and it lists just the near misses. This stops before the table is written.
@@ -62,19 +62,19 @@ Proved, for any records and any order of the lots, if the program finishes:
   is followed by its count of good descendants.
 - **Saving** (src/main.stet). Nothing is drawn or listed for records that were refused. A file is only
   saved after the system has said that it's neither of the two that were read. That doesn't cover a
-  shell's `>`, or another program that moves the files meanwhile.
+  shell's `>`, records that are piped in, or another program that moves the files meanwhile.
 
 Only tested, mostly by comparing generated mills with a slow model:
 
 - Splitting the CSV files into rows and cells, passing each row on, the other refusals, their
   messages and lines, and the order of the stages.
 - That records with no loop aren't refused as having one, and that a loop that's named is real.
-- Writing the SVG and the report's text, and that each name is drawn. The tests read the SVG back, by
-  what each cell lines up with.
+- Writing the SVG and the report's text, that each name is drawn, and that right-to-left names stay
+  in their places. The tests read the SVG back, by what each cell lines up with.
 - Which cells are references, the colors of cells and lanes, the stages' tabs, the panel, and that
   everything fits on the page.
-- Reordering, which is a heuristic. It finds the blocks in shuffled test mills, but needn't find the
-  best order for every mill.
+- Reordering, which is a heuristic. It finds the blocks in shuffled test mills, even where material
+  skips stages, but needn't find the best order for every mill.
 
 Checked on every run: no lot is recorded as going into itself, by any route.
 
