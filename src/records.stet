@@ -2,6 +2,7 @@
 import csv
 import unicode
 import ./mill { Lot, Mark, Mill }
+import ./rows
 
 pub type File = lots | transfers
 
@@ -135,7 +136,7 @@ data Row { header: [Text], cells: [Text] }
 fn each_row(file: File, text: Str, columns: [Str], handle: fn(Row) fails Problem) -> Int {
   var line = 1
   {
-    var reader = csv.reader(text, separator_in(text, columns))
+    var reader = rows.Reader(text, separator_in(text, columns))
     header = next_as_header(edit reader)
     if not header.is_empty() { line = reader.line }
     for column in columns {
@@ -144,10 +145,10 @@ fn each_row(file: File, text: Str, columns: [Str], handle: fn(Row) fails Problem
       if count > 1 { fail Problem.not_csv(:duplicate_column) }
     }
 
-    while next_row(edit reader) {
+    while reader.next() {
       line = reader.line
-      if reader.row.size != header.size { fail Problem.not_csv(:wrong_cell_count) }
-      handle(Row { header, cells: reader.row })
+      if reader.cells.size != header.size { fail Problem.not_csv(:wrong_cell_count) }
+      handle(Row { header, cells: reader.cells })
     }
   } catch e {
     match e {
@@ -163,17 +164,8 @@ fn each_row(file: File, text: Str, columns: [Str], handle: fn(Row) fails Problem
   line
 }
 
-// Moves to the next row that isn't empty. A spreadsheet saves an empty row as a line of separators.
-fn next_row(edit reader: csv.Reader) -> Bool {
-  while reader.next() {
-    if not reader.row.all(cell => cell.is_blank()) { return true }
-  }
-
-  false
-}
-
-fn next_as_header(edit reader: csv.Reader) -> List<Text> {
-  if next_row(edit reader) { reader.row.map(name => unicode.trim(name).lower_ascii()) } else { [] }
+fn next_as_header(edit reader: rows.Reader) -> List<Text> {
+  if reader.next() { reader.cells.map(name => unicode.trim(name).lower_ascii()) } else { [] }
 }
 
 // The separator that finds the most of the columns. The library's guess only breaks a tie, since it
@@ -185,7 +177,7 @@ fn separator_in(text: Str, columns: [Str]) -> csv.Separator {
 }
 
 fn columns_found(text: Str, separator: csv.Separator, columns: [Str]) -> Int {
-  var reader = csv.reader(text, separator)
+  var reader = rows.Reader(text, separator)
   header = next_as_header(edit reader) catch csv.ParseError(_) { return 0 }
   columns.count(column => header.has(column))
 }

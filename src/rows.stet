@@ -1,0 +1,79 @@
+// Splits CSV text into rows of cells. The library's reader doesn't say where a quoted cell opens,
+// and only knows ASCII spaces, so it can't apply the rules for records that are typed by hand.
+import csv
+import scan
+
+// `cells` is the current row, and `line` is where it starts. `input_line` is where `input` is now.
+pub type Reader {
+  pub readonly cells: List<Text> = [],
+  pub readonly line: Int = 1,
+  input: scan.Scanner,
+  input_line: Int = 1,
+  separator: csv.Separator,
+  unquoted_ends: AsciiSet,
+}
+
+const quote_or_line_feed = ascii_set("\"\n")
+
+pub fn Reader.new(text: Str, separator: csv.Separator) -> Reader {
+  Reader {
+    input: scan.new(text.trim_prefix("\u{feff}")),
+    separator,
+    unquoted_ends: ascii_set_where(byte => byte == separator or byte is '"' | '\r' | '\n'),
+  }
+}
+
+// Moves to the next row that isn't empty. A spreadsheet saves an empty row as a line of separators.
+pub fn Reader.next(edit self) -> Bool {
+  while not @input.is_at_end() {
+    @line = @input_line
+    @cells.clear()
+    while @read_cell() {}
+    if not @cells.all(cell => cell.is_blank()) { return true }
+  }
+
+  false
+}
+
+// Adds a cell to the row, and returns whether another follows it.
+fn Reader.read_cell(edit self) -> Bool {
+  is_quoted = @input.eat("\"")
+  cell: Text = if is_quoted { @read_quoted() } else { @input.eat_until_one_of(@unquoted_ends) }
+  @cells.push(cell)
+
+  if @input.eat("\n") or @input.eat("\r\n") {
+    @input_line += 1
+    return false
+  }
+
+  after = @input.next() else return false
+  if after == Char(@separator) { return true }
+  kind: csv.ErrorKind = if after == '\r' {
+    :bare_cr
+  } else if is_quoted {
+    :text_after_quote
+  } else {
+    :bare_quote
+  }
+
+  fail csv.ParseError { line: @input_line, kind }
+}
+
+// Reads from just after a cell's opening quote to just after its closing one.
+fn Reader.read_quoted(edit self) -> Text {
+  opens_on = @input_line
+  var cell = ""
+  loop {
+    cell.add(@input.eat_until_one_of(quote_or_line_feed))
+    if @input.eat("\n") {
+      cell.push('\n')
+      @input_line += 1
+    } else if @input.eat("\"\"") {
+      cell.push('"')
+    } else if @input.eat("\"") {
+      return cell
+    } else {
+      fail csv.ParseError { line: opens_on, kind: :unclosed_quote }
+    }
+  }
+}
