@@ -81,6 +81,40 @@ test "each kind of bad lot has its own message, and nothing is drawn" with scena
   })
 }
 
+const two_complaints = "lot,stage,result\nB1,bale,\nB2,bale,\nY1,yarn,faulty\nY2,yarn,faulty\n"
+
+fn run_on(command: Str, lots: Str, transfers: Str) -> CommandResult {
+  write_file("lots.csv", lots)
+  write_file("transfers.csv", transfers)
+  run_command("{command} lots.csv transfers.csv")
+}
+
+test "ditto marks are refused where the first one opens a cell" with scenarios {
+  message = "a quote here would swallow a row, so spell out a ditto mark, or put a note on one line"
+  transfers = "from,to,notes\nB2,Y1,night shift\nB1,Y1,\"\nB1,Y2,\"\nB2,Y2,\n"
+  with_records(() => {
+    expect run_on("suspects", two_complaints, transfers)
+      == refusal(1, "transfers.csv: line 3: {message}")
+  })
+}
+
+test "a note may run over lines that couldn't be rows" with scenarios {
+  transfers = "from,to,notes\nB1,Y1,\"wet, dried, turned\n\novernight, then checked\"\n"
+    + "B1,Y2,\"\"\"\"\nB2,Y2,\n"
+  expected = """
+    4 lots in 2 stages, and 3 transfers. Marked: 2 faulty, 0 good.
+    1 common suspect. Each leads to every faulty lot. The fewer good descendants, the likelier.
+
+    lot  stage  faulty lots  good descendants
+    B1   bale        2 of 2                 0
+
+    """
+
+  with_records(() => {
+    expect run_on("suspects", two_complaints, transfers) == CommandResult { stdout: expected }
+  })
+}
+
 test "a file that isn't UTF-8 is refused with its line" with scenarios {
   with_records(() => {
     // This is how Excel's plain CSV format saves "Cañete" on a Western computer.
