@@ -100,6 +100,106 @@ test "the records are the same with any separator and any other column" (
     == sample.mill()
 }
 
+// One of a sample's two files, as a table that a test can retype.
+data Sheet { sample: Sample, file: File, divider: Divider, is_crlf: Bool }
+
+fn Sheet.cells(self) -> List<List<Text>> {
+  csv.rows(if @file == :lots { @sample.lots_csv() } else { csv_of(@sample.transfers()) }, ',')
+}
+
+fn Sheet.separator(self) -> Text { "{Char(@divider.char)}" }
+
+// Joins the cells just as they are, and adds no quotes.
+fn Sheet.typed(self, cells: [List<Text>]) -> Text {
+  text = cells.map(row => row.join(@separator()) + "\n").join("")
+  if @is_crlf { text.replace("\n", "\r\n") } else { text }
+}
+
+// Reads the sample's records, with `text` in place of this file.
+fn Sheet.read_as(self, text: Str) -> Mill {
+  match @file {
+    :lots => read(text, csv_of(@sample.transfers()), @sample.stage_option())
+    :transfers => read(@sample.lots_csv(), text, @sample.stage_option())
+  }
+}
+
+table Remark | text: Str {
+  nothing    | ""
+  plain      | "wet"
+  quoted     | "\"wet\""
+  ditto      | "\""
+  left_open  | "\"wet"
+  inches     | "5\""
+}
+
+test "whatever quotes are typed in a column of notes, no row is lost without a refusal" (
+  sheet: Sheet,
+  column: Number,
+  remarks: [(Number, Remark); 3],
+) {
+  var cells = sheet.cells(), notes = List<Text>.filled(cells.size, "")
+  for (row, remark) in remarks { notes[row % cells.size] = remark.text }
+  for row, note in notes { cells[row].insert(column % (cells[row].size + 1), note) }
+
+  records = sheet.read_as(sheet.typed(cells)) catch BadRecord(bad) {
+    expect bad.file == sheet.file
+    expect notes[bad.line - 1] is "\"" | "\"wet" | "5\""
+    return
+  }
+
+  expect records == sheet.sample.mill()
+}
+
+type NotePart = word | separator | two_separators | other_separator | quote | line_break
+
+fn quoted_note(parts: [NotePart], separator: Str) -> Text {
+  texts = parts.map(part => match part {
+    :word => "wet"
+    :separator => "{separator}"
+    :two_separators => separator.repeat(2)
+    :other_separator => if separator == "," { ";" } else { "," }
+    :quote => "\"\""
+    :line_break => "\n"
+  })
+
+  "\"{texts.join("")}\""
+}
+
+// Two notes stand side by side in one row, which may be the header, so the second can open on a
+// later line than its row does.
+test "a long note is refused, where it opens, just if one of its lines could be a row" (
+  sheet: Sheet,
+  row: Number,
+  column: Number,
+  parts: [[NotePart; 6]; 2],
+) {
+  var cells = sheet.cells()
+  noted_row = row % cells.size
+  at = column % (cells[0].size + 1)
+  notes = parts.map(note => quoted_note(note, sheet.separator()))
+  for number in 0..cells.size {
+    for note in notes.reversed() {
+      cells[number].insert(at, if number == noted_row { note } else { "" })
+    }
+  }
+
+  text = sheet.typed(cells)
+  var opens_on = noted_row + 1
+  for note in notes {
+    inner_lines = text.lines()[opens_on..opens_on + note.count("\n")]
+    if inner_lines.any(line => line.count(sheet.separator()) >= cells[0].size - 1) {
+      expect sheet.read_as(text) fails BadRecord(bad)
+        and (bad.file, bad.line) == (sheet.file, opens_on)
+        and bad.problem.message().contains("would swallow a row")
+      return
+    }
+
+    opens_on += inner_lines.size
+  }
+
+  expect sheet.read_as(text) == sheet.sample.mill()
+}
+
 test "a mistake in the header is reported on the header's line" {
   expect read("\n\nlot,stage\nB,bale\n", "from,to\n") fails BadRecord {
     file: :lots,
