@@ -10,10 +10,6 @@
 - **What if the same transfer is recorded twice,** as for two deliveries? Both rows share one cell.
 - **What if material goes back a stage, or stays in its stage,** as reused waste and rework do? It
   gets a reference cell, like material that skipped a stage.
-- **Should a cell that runs over several lines be refused?** It's accepted in a column that isn't
-  used, as a spreadsheet's notes need. But a ditto mark (`"`) that's typed by hand on two rows makes
-  one such cell, and the rows after the first, up to and including the second, are lost with no
-  warning. That can change the suspects. Refusing would stop it, and would refuse long notes too.
 - **Are two names that look alike one lot?** They're compared exactly. So a lot that's listed again
   with an invisible character, or with its accent typed another way, is a second lot, which can hide
   a common suspect. The alternative is to refuse the second name.
@@ -32,6 +28,8 @@
 5. A suspect's count of good descendants includes each good lot once, however many routes lead there.
 6. Records that can't be right are refused, and I'm told where. They're never drawn as if they were.
 7. The picture never overwrites my records.
+8. A line that could be a row of my records is never swallowed by another row's cell without a
+   refusal.
 
 ## Other rules
 - Any lot may be marked, in any stage. A lot that's marked good can still be a suspect, and isn't
@@ -47,6 +45,8 @@
 - These are refused: no lots, a lot that's listed twice, a blank name, a name with a control
   character, an unknown result, a transfer that names an unlisted lot, a row that isn't as wide as
   the header, a needed column that's missing or repeated, and a loop of transfers.
+- A quote that would swallow a row is refused as that, on the line where its cell opens, even in the
+  header or an empty row, and even if the cell is never closed or has text after it.
 - A refusal gives the file and the line, but for a loop it names the lots instead. A file that isn't
   UTF-8 gets the line of its first bad byte, and the exit code of a file that can't be read.
 - In the picture and the list of suspects, an invisible left-to-right mark (U+200E) follows a name

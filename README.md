@@ -27,6 +27,10 @@ There are two CSV files, in UTF-8. Other columns are ignored.
 A result is `good`, `faulty` or blank. The stages come in the order that they're first listed. If
 your file is sorted another way, give the order, as in `--stages bale,blend,sliver,roving,yarn`.
 
+A quoted cell may run over several lines. But so does a ditto mark (`"`), which would swallow the
+rows below it. So the records are refused if a line that begins inside a cell holds at least as many
+separators as a row needs, in quotes or not. A real note with such a line is refused too.
+
 ## Reading the picture
 
 - Each grid joins two stages, and each cell is one transfer. Point at a cell to see its two lots.

@@ -8,6 +8,7 @@ pub type File = lots | transfers
 
 pub type Problem =
   | not_csv(csv.ErrorKind)
+  | swallowed_row
   | missing_column(Text)
   | blank(Text)
   | unprintable(Text)
@@ -22,6 +23,8 @@ pub data BadRecord { file: File, line: Int, problem: Problem }
 pub fn Problem.message(self) -> Text {
   match self {
     :not_csv(kind) => "{kind.message()}"
+    :swallowed_row =>
+      "a quote here would swallow a row, so spell out a ditto mark, or put a note on one line"
     :missing_column(column) => "there's no column called \"{column}\""
     :blank(column) => "\"{column}\" is blank"
     :unprintable(column) => "\"{column}\" has a line break or another control character in it"
@@ -134,9 +137,12 @@ data Row { header: [Text], cells: [Text] }
 // Passes each row to `handle`, and adds the file and the line to any problem. Returns the line of
 // the last row, or of the header if there are none.
 fn each_row(file: File, text: Str, columns: [Str], handle: fn(Row) fails Problem) -> Int {
-  var line = 1
+  separator = separator_in(text, columns)
+
+  // The header is read twice, since a quote in it can swallow a row too.
+  width = max(header_by(separator, text).size, columns.size)
+  var reader = rows.Reader(text, separator, width), line = 1
   {
-    var reader = rows.Reader(text, separator_in(text, columns))
     header = next_as_header(edit reader)
     if not header.is_empty() { line = reader.line }
     for column in columns {
@@ -157,6 +163,7 @@ fn each_row(file: File, text: Str, columns: [Str], handle: fn(Row) fails Problem
         line: error.line,
         problem: :not_csv(error.kind),
       }
+      rows.SwallowedRow(cell) => fail BadRecord { file, line: cell.line, problem: :swallowed_row }
       Problem(problem) => fail BadRecord { file, line, problem }
     }
   }
@@ -172,14 +179,19 @@ fn next_as_header(edit reader: rows.Reader) -> List<Text> {
 // goes by the shape of the rows, which empty rows and lists in other columns can spoil.
 fn separator_in(text: Str, columns: [Str]) -> csv.Separator {
   separators: [csv.Separator; 5] = [csv.guess_separator(text), ',', ';', '\t', '|']
-  separators.max_by(separator => columns_found(text, separator, columns))
-    else panic("there are separators")
+  best = separators.max_by(separator => {
+    header = header_by(separator, text)
+    columns.count(column => header.has(column))
+  }) else panic("there are separators")
+
+  // A header that can't be split is refused, but a stray quote in it mustn't hide the separator.
+  if header_by(best, text).is_empty() { csv.guess_separator(text.replace("\"", "")) } else { best }
 }
 
-fn columns_found(text: Str, separator: csv.Separator, columns: [Str]) -> Int {
+// The header as this separator splits it, or no names if it can't.
+fn header_by(separator: csv.Separator, text: Str) -> List<Text> {
   var reader = rows.Reader(text, separator)
-  header = next_as_header(edit reader) catch csv.ParseError(_) { return 0 }
-  columns.count(column => header.has(column))
+  next_as_header(edit reader) catch _ { [] }
 }
 
 fn cell_in(row: Row, column: Str) -> Text {

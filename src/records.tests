@@ -189,8 +189,7 @@ test "a long note is refused, where it opens, just if one of its lines could be 
     inner_lines = text.lines()[opens_on..opens_on + note.count("\n")]
     if inner_lines.any(line => line.count(sheet.separator()) >= cells[0].size - 1) {
       expect sheet.read_as(text) fails BadRecord(bad)
-        and (bad.file, bad.line) == (sheet.file, opens_on)
-        and bad.problem.message().contains("would swallow a row")
+        and bad == BadRecord { file: sheet.file, line: opens_on, problem: :swallowed_row }
       return
     }
 
@@ -198,6 +197,27 @@ test "a long note is refused, where it opens, just if one of its lines could be 
   }
 
   expect sheet.read_as(text) == sheet.sample.mill()
+}
+
+test "a quote that would swallow a row is refused there, however its cell ends" {
+  below = each("", "B,Y,\"\n", "B,Y,\"\nB,Y,\"\n", "B,Y,\"wet\"\n", "B,\",wet\n")
+  expect read(two_lots, "from,to,notes\nB,Y,\"\nB,Y,\n{below}") fails BadRecord {
+    file: :transfers,
+    line: 2,
+    problem: :swallowed_row,
+  }
+}
+
+test "a quote can't swallow a row in the header, or in an empty row above or below it" {
+  (transfers, line) = each(
+    ("from,to,\"\nB,Y,\"\n", 1),
+    ("\";from;to\n\"wet\";B;Y\n", 1),
+    ("\"\n\",\nfrom,to\n", 1),
+    ("from\tto\n\"\n\t\n\"\n", 2),
+  )
+
+  expect read(two_lots, transfers) fails BadRecord(bad)
+    and bad == BadRecord { file: :transfers, line, problem: :swallowed_row }
 }
 
 test "a mistake in the header is reported on the header's line" {
@@ -230,7 +250,8 @@ test "a bad lot is refused with its line" {
   expect_bad_lots(" ,bale,\n", 2, :blank("lot"))
   expect_bad_lots("B,,\n", 2, :blank("stage"))
   expect_bad_lots("B,bale,bad\n", 2, :unknown_result("bad"))
-  expect_bad_lots("\"B\n1\",bale,\n", 2, :unprintable("lot"))
+  expect_bad_lots("\"B\n1\",bale,\n", 2, :swallowed_row)
+  expect_bad_lots("B,\"ba\nle\",\n", 2, :unprintable("stage"))
   expect_bad_lots("A,bale,\nB,bale\n", 3, :not_csv(:wrong_cell_count))
 }
 

@@ -11,15 +11,21 @@ pub type Reader {
   input_line: Int = 1,
   separator: csv.Separator,
   unquoted_ends: AsciiSet,
+  width: Int?,
 }
+
+// A quoted cell that opens on this line runs over a later one that could be a row.
+pub data SwallowedRow { line: Int }
 
 const quote_or_line_feed = ascii_set("\"\n")
 
-pub fn Reader.new(text: Str, separator: csv.Separator) -> Reader {
+// `width` is how many cells a row needs. Until that's known, a quoted cell may run over any line.
+pub fn Reader.new(text: Str, separator: csv.Separator, width: Int? = none) -> Reader {
   Reader {
     input: scan.new(text.trim_prefix("\u{feff}")),
     separator,
     unquoted_ends: ascii_set_where(byte => byte == separator or byte is '"' | '\r' | '\n'),
+    width,
   }
 }
 
@@ -66,6 +72,7 @@ fn Reader.read_quoted(edit self) -> Text {
   loop {
     cell.add(@input.eat_until_one_of(quote_or_line_feed))
     if @input.eat("\n") {
+      if @could_line_be_row() { fail SwallowedRow { line: opens_on } }
       cell.push('\n')
       @input_line += 1
     } else if @input.eat("\"\"") {
@@ -76,4 +83,11 @@ fn Reader.read_quoted(edit self) -> Text {
       fail csv.ParseError { line: opens_on, kind: :unclosed_quote }
     }
   }
+}
+
+// Call this at the start of a line. It counts the separators in quotes too, since a stray quote
+// above turns the line's own quotes inside out.
+fn Reader.could_line_be_row(self) -> Bool {
+  (line, _) = @input.rest.cut('\n')
+  @width is some(width) and line.bytes.count(byte => byte == @separator) >= width - 1
 }
