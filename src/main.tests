@@ -115,6 +115,43 @@ test "a note may run over lines that couldn't be rows" with scenarios {
   })
 }
 
+test "a lot that's listed again under a name that looks alike is refused" with scenarios {
+  (rows, line, first, second) = each(
+    ("B1,bale,\nB1\u{200b},bale,\nY1,yarn,faulty\nY2,yarn,faulty\n", 3, "B1", "B1\u{200b}"),
+    (
+      "Per\u{fa} 1,bale,\nY1,yarn,faulty\nY2,yarn,faulty\nPeru\u{301}\u{a0}1,bale,\n",
+      5,
+      "Per\u{fa} 1",
+      "Peru\u{301}\u{a0}1",
+    ),
+  )
+
+  message = "the lot \"{second}\" is listed twice, under names that only look alike"
+  with_records(() => {
+    expect run_on("suspects", "lot,stage,result\n{rows}", "from,to\n{first},Y1\n{second},Y2\n")
+      == refusal(1, "lots.csv: line {line}: {message}")
+  })
+}
+
+test "case, accents and a space still tell lots apart" with scenarios {
+  lots = "lot,stage,result\nPerú 1,bale,\nPeru 1,bale,\nperu 1,bale,\nPeru1,bale,\n"
+    + "Y1,yarn,faulty\nY2,yarn,good\n"
+  expected = """
+    6 lots in 2 stages, and 4 transfers. Marked: 1 faulty, 1 good.
+    2 common suspects. Each leads to every faulty lot. The fewer good descendants, the likelier.
+
+    lot     stage  faulty lots  good descendants
+    Perú 1  bale        1 of 1                 0
+    Peru 1  bale        1 of 1                 1
+
+    """
+
+  with_records(() => {
+    expect run_on("suspects", lots, "from,to\nPerú 1,Y1\nPeru 1,Y1\nPeru 1,Y2\nperu 1,Y2\n")
+      == CommandResult { stdout: expected }
+  })
+}
+
 test "a file that isn't UTF-8 is refused with its line" with scenarios {
   with_records(() => {
     // This is how Excel's plain CSV format saves "Cañete" on a Western computer.
