@@ -2,6 +2,7 @@
 import csv
 import unicode
 import ./mill { Lot, Mark, Mill }
+import ./names { appearance }
 import ./rows
 
 pub type File = lots | transfers
@@ -108,6 +109,7 @@ fn Ledger.order_stages(edit self, stage_order: [Text]) {
 pub fn read(lots_csv: Str, transfers_csv: Str, stage_order: [Text] = []) -> Mill {
   // A name in the picture or the report can only mean one lot.
   claim if succeeds { result.lots.all_distinct(lot => lot.name) }
+  claim if succeeds { result.lots.all_distinct(lot => appearance(lot.name)) }
 
   var ledger = Ledger {}
   last_line = each_row(:lots, lots_csv, ["lot", "stage", "result"], row => {
