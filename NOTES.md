@@ -10,9 +10,6 @@
 - **What if the same transfer is recorded twice,** as for two deliveries? Both rows share one cell.
 - **What if material goes back a stage, or stays in its stage,** as reused waste and rework do? It
   gets a reference cell, like material that skipped a stage.
-- **Are two names that look alike one lot?** They're compared exactly. So a lot that's listed again
-  with an invisible character, or with its accent typed another way, is a second lot, which can hide
-  a common suspect. The alternative is to refuse the second name.
 - **Should the order of the stages be worked out from the transfers?** It's the order that they're
   first listed, unless `--stages` is given. If the first lots listed skip a stage, that stage is
   drawn too late and its transfers become references. The same lots are suspects.
@@ -30,6 +27,8 @@
 7. The picture never overwrites my records.
 8. A line that could be a row of my records is never swallowed by another row's cell without a
    refusal.
+9. No two lots that are accepted differ only by invisible characters, the kind of space, or how an
+   accent was typed.
 
 ## Other rules
 - Any lot may be marked, in any stage. A lot that's marked good can still be a suspect, and isn't
@@ -45,6 +44,8 @@
 - These are refused: no lots, a lot that's listed twice, a blank name, a name with a control
   character, an unknown result, a transfer that names an unlisted lot, a row that isn't as wide as
   the header, a needed column that's missing or repeated, and a loop of transfers.
+- A tab or a mark of text direction, such as U+200E, is a control character. A name that has one is
+  refused for that, whether or not it looks like another lot's.
 - A quote that would swallow a row is refused as that, on the line where its cell opens, even in the
   header or an empty row, and even if the cell is never closed or has text after it.
 - A refusal gives the file and the line, but for a loop it names the lots instead. A file that isn't

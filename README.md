@@ -31,6 +31,11 @@ A quoted cell may run over several lines. But so does a ditto mark (`"`), which 
 rows below it. So the records are refused if a line that begins inside a cell holds at least as many
 separators as a row needs, in quotes or not. A real note with such a line is refused too.
 
+A lot that's listed twice is refused, even if its two names only look alike. They do if they match
+once invisible characters are left out, every kind of space is taken as a plain one and dropped at
+either end, and accents are put in one form (NFC). Case and real accents matter, and look-alike
+letters from two alphabets still make two lots. A transfer has to give a name exactly as it's listed.
+
 ## Reading the picture
 
 - Each grid joins two stages, and each cell is one transfer. Point at a cell to see its two lots.
@@ -45,10 +50,10 @@ separators as a row needs, in quotes or not. A real note with such a line is ref
 Proved, for any records and any order of the lots, if the program finishes:
 
 - **The records** (src/records.stet, src/mill.stet). Once a row is split into cells, its lot or its
-  transfer is added just as given. That's refused just when the lot's name is taken, or the transfer
-  names an unlisted lot, and no two lots share a name, though two names may look alike. Applying
-  `--stages`, sorting the lots and merging repeated transfers lose no lot or transfer, add none, and
-  leave each lot its name, stage and mark.
+  transfer is added just as given. That's refused just when the lot's name is taken or looks like an
+  earlier one, or the transfer names an unlisted lot. No two lots' names are the same or look alike,
+  but which names look alike is only tested. Applying `--stages`, sorting the lots and merging
+  repeated transfers lose no lot or transfer, add none, and leave each lot its name, stage and mark.
 - **The grids** (src/layout.stet). Each transfer is exactly one cell, which is at its two lots, and
   there are no other cells. A lot has the same position in both grids that share it.
 - **The page** (src/geometry.stet, src/picture.stet). Two positions get lanes that don't overlap. No

@@ -14,6 +14,7 @@ pub type Problem =
   | blank(Text)
   | unprintable(Text)
   | repeated_lot(Text)
+  | look_alike_lot(Text)
   | unknown_result(Text)
   | unknown_stage(Text)
   | unknown_lot(Text)
@@ -30,6 +31,7 @@ pub fn Problem.message(self) -> Text {
     :blank(column) => "\"{column}\" is blank"
     :unprintable(column) => "\"{column}\" has a line break or another control character in it"
     :repeated_lot(name) => "the lot \"{name}\" is listed twice"
+    :look_alike_lot(name) => "the lot \"{name}\" is listed twice, under names that only look alike"
     :unknown_result(word) => "a result is good, faulty or blank, and not \"{word}\""
     :unknown_stage(name) => "\"{name}\" isn't one of the stages that were given"
     :unknown_lot(name) => "\"{name}\" isn't in the list of lots"
@@ -37,17 +39,25 @@ pub fn Problem.message(self) -> Text {
   }
 }
 
-// The rows that have been accepted so far. A lot's index is its name's position in `names`, and its
-// stage is a position in `stages`.
-type Ledger { stages: Set<Text> = Set(), names: Set<Text> = Set(), lots: List<Lot> = [] }
+// The rows that have been accepted so far. A lot's index is its position in `names` and in
+// `appearances`, and its stage is a position in `stages`.
+type Ledger {
+  stages: Set<Text> = Set(),
+  names: Set<Text> = Set(),
+  appearances: Set<Text> = Set(),
+  lots: List<Lot> = [],
+}
   claim @names.size == @lots.size and @lots.all_distinct(lot => lot.name)
+  claim @appearances.size == @lots.size and @lots.all_distinct(lot => appearance(lot.name))
   claim every index, lot in @lots {
-    lot.name == @names.key_at(index) and lot.stage < @stages.size
+    lot.name == @names.key_at(index)
+      and appearance(lot.name) == @appearances.key_at(index)
+      and lot.stage < @stages.size
   }
 
-// Adds the lot just as it's given, unless its name is taken.
+// Adds the lot just as it's given, unless its name is taken or looks like one that is.
 fn Ledger.add_lot(edit self, name: Str, stage_name: Str, mark: Mark) {
-  claim fails == any lot in old @lots { lot.name == name }
+  claim fails == any lot in old @lots { appearance(lot.name) == appearance(name) }
   claim if succeeds {
     @lots.last() is some(lot)
       and @lots == old @lots + [lot]
@@ -60,7 +70,9 @@ fn Ledger.add_lot(edit self, name: Str, stage_name: Str, mark: Mark) {
   // The earlier lots' stages keep their meaning.
   claim (old @stages).items().is_prefix_of(@stages.items())
 
-  if not @names.add(name) { fail Problem.repeated_lot(name) }
+  if @names.has(name) { fail Problem.repeated_lot(name) }
+  if not @appearances.add(appearance(name)) { fail Problem.look_alike_lot(name) }
+  @names.add(name)
   @stages.add(stage_name)
   stage = @stages.position(stage_name) else panic("the stage was just added")
   @lots.push(Lot { name, stage, mark })
