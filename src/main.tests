@@ -83,6 +83,9 @@ test "each kind of bad lot has its own message, and nothing is drawn" with scena
 
 const two_complaints = "lot,stage,result\nB1,bale,\nB2,bale,\nY1,yarn,faulty\nY2,yarn,faulty\n"
 
+const swallows =
+  "a quote here would swallow a row, so spell out a ditto mark, or put a note on one line"
+
 fn run_on(command: Str, lots: Str, transfers: Str) -> CommandResult {
   write_file("lots.csv", lots)
   write_file("transfers.csv", transfers)
@@ -90,11 +93,10 @@ fn run_on(command: Str, lots: Str, transfers: Str) -> CommandResult {
 }
 
 test "ditto marks are refused where the first one opens a cell" with scenarios {
-  message = "a quote here would swallow a row, so spell out a ditto mark, or put a note on one line"
   transfers = "from,to,notes\nB2,Y1,night shift\nB1,Y1,\"\nB1,Y2,\"\nB2,Y2,\n"
   with_records(() => {
     expect run_on("suspects", two_complaints, transfers)
-      == refusal(1, "transfers.csv: line 3: {message}")
+      == refusal(1, "transfers.csv: line 3: {swallows}")
   })
 }
 
@@ -149,6 +151,46 @@ test "case, accents and a space still tell lots apart" with scenarios {
   with_records(() => {
     expect run_on("suspects", lots, "from,to\nPerú 1,Y1\nPeru 1,Y1\nPeru 1,Y2\nperu 1,Y2\n")
       == CommandResult { stdout: expected }
+  })
+}
+
+test "spaces outside quotes are dropped, in both files and their headers" with scenarios {
+  lots = "\"lot\" , \"stage\" , \"result\"\n \"B1, top\" , bale, \"\"\nB2, \"bale\" ,\n"
+    + "Y1, yarn, \"faulty\" \nY2, yarn, faulty\n"
+  transfers = "from, \"to\"\n  \"B1, top\", \"Y1\"\n\"B1, top\" ,\"Y2\" \nB2, \"Y2\"\n"
+  expected = """
+    4 lots in 2 stages, and 3 transfers. Marked: 2 faulty, 0 good.
+    1 common suspect. Each leads to every faulty lot. The fewer good descendants, the likelier.
+
+    lot      stage  faulty lots  good descendants
+    B1, top  bale        2 of 2                 0
+
+    """
+
+  with_records(() => {
+    expect run_on("suspects", lots, transfers) == CommandResult { stdout: expected }
+  })
+}
+
+test "other text outside quotes is refused with its line" with scenarios {
+  (cell, message) = each(
+    ("\"Y2\" x", "there's text after a cell's closing quote"),
+    ("\"Y\" \"2\"", "there's text after a cell's closing quote"),
+    ("x \"Y2\"", "an unquoted cell contains a quote"),
+    ("Y\"2", "an unquoted cell contains a quote"),
+  )
+
+  with_records(() => {
+    expect run_on("suspects", two_complaints, "from,to\nB1, \"Y1\"\nB2, \"Y1\" \nB1, {cell}\n")
+      == refusal(1, "transfers.csv: line 4: {message}")
+  })
+}
+
+test "ditto marks between spaces are refused too, below a real note" with scenarios {
+  lots = "lot;notes;stage;result\nB1;\"wet\nwhen opened\";bale;\nB2; \" ;bale;\nB3; \" ;bale;\n"
+    + "Y1;;yarn;faulty\n"
+  with_records(() => {
+    expect run_on("draw", lots, "from;to\nB1;Y1\n") == refusal(1, "lots.csv: line 4: {swallows}")
   })
 }
 
