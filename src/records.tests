@@ -220,6 +220,47 @@ test "a quote can't swallow a row in the header, or in an empty row above or bel
     and bad == BadRecord { file: :transfers, line, problem: :swallowed_row }
 }
 
+table Padding | text: Str {
+  nothing     | ""
+  space       | " "
+  several     | " \u{2009} "
+  no_break    | "\u{a0}"
+  ideographic | "\u{3000}"
+  tab         | "\t"
+}
+
+data Style { before: Padding, is_quoted: Bool, after: Padding }
+
+fn Sheet.styled(self, cell: Str, style: Style) -> Text {
+  quote = if style.is_quoted { "\"" } else { "" }
+
+  // Where tabs separate the cells, one isn't a space.
+  "{style.before.text}{quote}{cell}{quote}{style.after.text}".replace(@separator(), "")
+}
+
+type Answer = accepted(Mill) | refused(BadRecord)
+
+fn Sheet.answer_to(self, cells: [List<Text>]) -> Answer {
+  :accepted(@read_as(@typed(cells)) catch BadRecord(bad) { return :refused(bad) })
+}
+
+// One cell may be left blank, so that refusals and their lines are compared too.
+test "spaces around a cell, quoted or not, never change the answer" (
+  sheet: Sheet,
+  styles: [Style; 7],
+  blanked: (Number, Number)?,
+) {
+  var cells = sheet.cells()
+  width = cells[0].size
+  if blanked is some((row, column)) { cells[row % cells.size][column % width] = "" }
+
+  padded = List.filled_by(cells.size, row => List.filled_by(width, column => {
+    sheet.styled(cells[row][column], styles[(row * width + column) % styles.size])
+  }))
+
+  expect sheet.answer_to(padded) == sheet.answer_to(cells)
+}
+
 test "a mistake in the header is reported on the header's line" {
   expect read("\n\nlot,stage\nB,bale\n", "from,to\n") fails BadRecord {
     file: :lots,
