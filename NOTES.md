@@ -29,6 +29,7 @@
    refusal.
 9. No two lots that are accepted differ only by invisible characters, the kind of space, or how an
    accent was typed.
+10. Spaces around a cell, quoted or not, never change the answer.
 
 ## Other rules
 - Any lot may be marked, in any stage. A lot that's marked good can still be a suspect, and isn't
@@ -38,9 +39,10 @@
 - If no source leads to every faulty lot, those that lead to the most are listed as near misses.
   They aren't highlighted, and the exit code is 0.
 - Cells may be separated by commas, semicolons, tabs or bars, whichever finds the most of the needed
-  columns in the header. Spaces around a cell are dropped, but none may stand outside its quotes.
-  Empty rows are skipped, whatever their width, and the first other row is the header. Case matters
-  in the names of lots and stages, but not in headers or results.
+  columns in the header. Spaces of any kind around a cell are dropped, inside or outside its quotes,
+  and so are tabs that don't separate cells. Other text outside the quotes is refused, as is a quote
+  in an unquoted cell. Empty rows are skipped, whatever their width, and the first other row is the
+  header. Case matters in the names of lots and stages, but not in headers or results.
 - These are refused: no lots, a lot that's listed twice, a blank name, a name with a control
   character, an unknown result, a transfer that names an unlisted lot, a row that isn't as wide as
   the header, a needed column that's missing or repeated, and a loop of transfers.

@@ -43,9 +43,11 @@ pub fn Reader.next(edit self) -> Bool {
 
 // Adds a cell to the row, and returns whether another follows it.
 fn Reader.read_cell(edit self) -> Bool {
+  @skip_spaces()
   is_quoted = @input.eat("\"")
   cell: Text = if is_quoted { @read_quoted() } else { @input.eat_until_one_of(@unquoted_ends) }
   @cells.push(cell)
+  @skip_spaces()
 
   if @input.eat("\n") or @input.eat("\r\n") {
     @input_line += 1
@@ -63,6 +65,12 @@ fn Reader.read_cell(edit self) -> Bool {
   }
 
   fail csv.ParseError { line: @input_line, kind }
+}
+
+// A tab that separates cells doesn't count as a space, and nor does the end of a line.
+fn Reader.skip_spaces(edit self) {
+  separator = Char(@separator)
+  _ = @input.eat_chars_while(c => c.is_space() and c != separator and c is not '\r' | '\n')
 }
 
 // Reads from just after a cell's opening quote to just after its closing one.
