@@ -267,6 +267,11 @@ test "spaces around a cell, quoted or not, never change the answer" (
   expect sheet.answer_to(padded) == sheet.answer_to(cells)
 }
 
+test "a space before a quote doesn't sway the guess between two separators" {
+  transfers = "from;to;by, from, to\nB;Y;{each("", " ")}\"Ana, shed 1, shed 2\"\nB;Y;\nB;Y;\n"
+  expect transfers_of(read(two_lots, transfers)) == ["B>Y"]
+}
+
 test "a mistake in the header is reported on the header's line" {
   expect read("\n\nlot,stage\nB,bale\n", "from,to\n") fails BadRecord {
     file: :lots,
