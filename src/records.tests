@@ -272,6 +272,33 @@ test "a space before a quote doesn't sway the guess between two separators" {
   expect transfers_of(read(two_lots, transfers)) == ["B>Y"]
 }
 
+// The header fits two separators, so the guess may be wrong, but it has to be the same. Tabs are
+// left out of the padding, since they're one of the separators to choose from.
+test "spaces never change which separator is guessed" (
+  sample: Sample,
+  is_comma: Bool,
+  notes: [(Number, Bool); 3],
+  paddings: [(Padding, Padding); 7],
+) {
+  divider: Divider = if is_comma { :comma } else { :semicolon }
+  sheet = Sheet { sample, file: :transfers, divider, is_crlf: false }
+  other = if is_comma { ";" } else { "," }
+  var cells = sheet.cells()
+  cells[0].push("by{other}from{other}to")
+  for row in 1..cells.size {
+    (items, is_quoted) = notes[row % notes.size]
+    list = List.filled(items % 4, "1").join(other)
+    cells[row].push(if is_quoted { "\"{list}\"" } else { list })
+  }
+
+  padded = List.filled_by(cells.size, row => List.filled_by(3, column => {
+    (before, after) = paddings[(row * 3 + column) % paddings.size]
+    "{before.text}{cells[row][column]}{after.text}".replace("\t", "")
+  }))
+
+  expect sheet.answer_to(padded) == sheet.answer_to(cells)
+}
+
 test "a mistake in the header is reported on the header's line" {
   expect read("\n\nlot,stage\nB,bale\n", "from,to\n") fails BadRecord {
     file: :lots,
