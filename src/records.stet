@@ -154,7 +154,7 @@ fn each_row(file: File, text: Str, columns: [Str], handle: fn(Row) fails Problem
   separator = separator_in(text, columns)
 
   // The header is read twice, since a quote in it can swallow a row too.
-  width = max(header_by(separator, text).size, columns.size)
+  width = max(header_in(text, separator).size, columns.size)
   var reader = rows.Reader(text, separator, width), line = 1
   {
     header = next_as_header(edit reader)
@@ -189,21 +189,32 @@ fn next_as_header(edit reader: rows.Reader) -> List<Text> {
   if reader.next() { reader.cells.map(name => unicode.trim(name).lower_ascii()) } else { [] }
 }
 
+const separators: [csv.Separator; 4] = [',', ';', '\t', '|']
+
 // The separator that finds the most of the columns. The library's guess only breaks a tie, since it
 // goes by the shape of the rows, which empty rows and lists in other columns can spoil.
 fn separator_in(text: Str, columns: [Str]) -> csv.Separator {
-  separators: [csv.Separator; 5] = [csv.guess_separator(text), ',', ';', '\t', '|']
-  best = separators.max_by(separator => {
-    header = header_by(separator, text)
-    columns.count(column => header.has(column))
-  }) else panic("there are separators")
+  most = separators.map(separator => columns_found(text, separator, columns)).max()
+  best = separators.filter(separator => columns_found(text, separator, columns) == most)
+  if best is [only] { return only }
+
+  // Spaces would sway the guess, as it doesn't see a quoted cell that follows one.
+  unspaced = unicode.split_where(text, c => rows.is_padding(c) and c != '\t').list().join("")
+  guess = csv.guess_separator(unspaced)
+  if not best.has(guess) { return best[0] }
+  if not header_in(text, guess).is_empty() { return guess }
 
   // A header that can't be split is refused, but a stray quote in it mustn't hide the separator.
-  if header_by(best, text).is_empty() { csv.guess_separator(text.replace("\"", "")) } else { best }
+  csv.guess_separator(unspaced.replace("\"", ""))
+}
+
+fn columns_found(text: Str, separator: csv.Separator, columns: [Str]) -> Int {
+  header = header_in(text, separator)
+  columns.count(column => header.has(column))
 }
 
 // The header as this separator splits it, or no names if it can't.
-fn header_by(separator: csv.Separator, text: Str) -> List<Text> {
+fn header_in(text: Str, separator: csv.Separator) -> List<Text> {
   var reader = rows.Reader(text, separator)
   next_as_header(edit reader) catch _ { [] }
 }

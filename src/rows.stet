@@ -67,10 +67,12 @@ fn Reader.read_cell(edit self) -> Bool {
   fail csv.ParseError { line: @input_line, kind }
 }
 
-// A tab that separates cells doesn't count as a space, and nor does the end of a line.
+// Whether this is a space of any kind, or a tab, that doesn't end a line.
+pub fn is_padding(c: Char) -> Bool { c.is_space() and c is not '\r' | '\n' }
+
 fn Reader.skip_spaces(edit self) {
   separator = Char(@separator)
-  _ = @input.eat_chars_while(c => c.is_space() and c != separator and c is not '\r' | '\n')
+  _ = @input.eat_chars_while(c => is_padding(c) and c != separator)
 }
 
 // Reads from just after a cell's opening quote to just after its closing one.
