@@ -10,11 +10,10 @@
 - **What if the same transfer is recorded twice,** as for two deliveries? Both rows share one cell.
 - **What if material goes back a stage, or stays in its stage,** as reused waste and rework do? It
   gets a reference cell, like material that skipped a stage.
-- **Should the order of the stages be worked out from the transfers?** It's the order that they're
-  first listed, unless `--stages` is given. If the first lots listed skip a stage, that stage is
-  drawn too late and its transfers become references. The same lots are suspects.
-- **How good do the blocks have to be?** One lot that goes into every blend can fold a season of
-  overlapping blends, so that two stretches of it are interleaved. Every cell is still right.
+- **Should two stages whose names only look alike be refused, as two lots are?** They're two stages.
+  The picture gets an extra step, and the same lots are suspects.
+- **Is a run of spaces inside a name one space?** It isn't, so `B 1` with one space and with two are
+  two lots, though a browser draws them alike.
 
 ## Rules that must always hold
 1. Each transfer that I recorded is exactly one cell, and no cell shows a transfer that I didn't.
@@ -38,11 +37,10 @@
   lists the first 20, and its staircase highlights them all.
 - If no source leads to every faulty lot, those that lead to the most are listed as near misses.
   They aren't highlighted, and the exit code is 0.
-- Cells may be separated by commas, semicolons, tabs or bars, whichever finds the most of the needed
-  columns in the header. Spaces of any kind around a cell are dropped, inside or outside its quotes,
-  and so are tabs that don't separate cells. Other text outside the quotes is refused, as is a quote
-  in an unquoted cell. Empty rows are skipped, whatever their width, and the first other row is the
-  header. Case matters in the names of lots and stages, but not in headers or results.
+- Spaces of any kind around a cell are dropped, inside or outside its quotes, and so are tabs that
+  don't separate cells. Other text outside the quotes is refused, as is a quote in an unquoted cell.
+- Empty rows are skipped, whatever their width, and the first other row is the header. Case matters
+  in the names of lots and stages, but not in headers or results.
 - These are refused: no lots, a lot that's listed twice, a blank name, a name with a control
   character, an unknown result, a transfer that names an unlisted lot, a row that isn't as wide as
   the header, a needed column that's missing or repeated, and a loop of transfers.
@@ -55,6 +53,8 @@
 - In the picture and the list of suspects, an invisible left-to-right mark (U+200E) follows a name
   in Arabic, Hebrew or another right-to-left script, to keep it in its place.
 - `--stages` has to name each stage that has lots, once. A stage with no lots isn't drawn.
+- If the first lots listed skip a stage, and `--stages` isn't given, that stage is drawn too late and
+  its transfers become references. The same lots are suspects.
 - Lots that any transfer links stay together, with the largest family first, so a lot with no
   transfers comes after them. Within a family, lots whose sources are all references are sorted by
   those, after the lots that were fed by the stage before.

@@ -27,6 +27,11 @@ There are two CSV files, in UTF-8. Other columns are ignored.
 A result is `good`, `faulty` or blank. The stages come in the order that they're first listed. If
 your file is sorted another way, give the order, as in `--stages bale,blend,sliver,roving,yarn`.
 
+Cells may be separated by commas, semicolons, tabs or bars, whichever finds the most of the needed
+columns in the header. Spaces around a cell are dropped, whether or not it's quoted. If the header
+has every needed name under two separators, as `from;to;moved by, from, to` does, the separator is
+guessed, and a wrong guess can get good records refused. Tabs on both sides of each comma do that too.
+
 A quoted cell may run over several lines. But so does a ditto mark (`"`), which would swallow the
 rows below it. So the records are refused if a line that begins inside a cell holds at least as many
 separators as a row needs, in quotes or not. A real note with such a line is refused too.
@@ -76,14 +81,16 @@ Proved, for any records and any order of the lots, if the program finishes:
 Only tested, mostly by comparing generated mills with a slow model:
 
 - Splitting the CSV files into rows and cells, passing each row on, the other refusals, their
-  messages and lines, and the order of the stages.
+  messages and lines, and the order of the stages. That includes that a quote never swallows a row
+  without a refusal, and that spaces around a cell never change the answer.
 - That records with no loop aren't refused as having one, and that a loop that's named is real.
 - Writing the SVG and the report's text, that each name is drawn, and that right-to-left names stay
   in their places. The tests read the SVG back, by what each cell lines up with.
 - Which cells are references, the colors of cells and lanes, the stages' tabs, the panel, and that
   everything fits on the page.
 - Reordering, which is a heuristic. It finds the blocks in shuffled test mills, even where material
-  skips stages, but needn't find the best order for every mill.
+  skips stages, but needn't find the best order for every mill. One lot that goes into every blend
+  can fold a season's blocks, so that two stretches of it are interleaved.
 
 Checked on every run: no lot is recorded as going into itself, by any route.
 
