@@ -14,9 +14,16 @@
   The picture gets an extra step, and the same lots are suspects.
 - **Is a run of spaces inside a name one space?** It isn't, so `B 1` with one space and with two are
   two lots, though a browser draws them alike.
+- **Are two complaints whose names only look alike one complaint?** They aren't, since only the case
+  of A to Z is ignored. The other one's lots are set aside, and counted as that.
+- **Should `hold` list a faulty lot that was set aside?** It counts as unmarked, so it's listed just
+  if this complaint's material reached it, and its row doesn't say that it's faulty.
+- **Is a transfer a reference if the stages that it skipped aren't in a complaint's picture?** It
+  isn't, as for a stage with no lots. Its two stages are neighbors there, so its cell is square.
 
 ## Rules that must always hold
-1. Each transfer that I recorded is exactly one cell, and no cell shows a transfer that I didn't.
+1. Each transfer that I recorded between two lots in the picture is exactly one cell, and no cell
+   shows a transfer that I didn't. Unless I choose a complaint, every lot is in the picture.
 2. A lot keeps the same position in both grids that share it, however the lots are reordered.
 3. A lot is only called a suspect if it leads to every faulty lot.
 4. No lot that leads to every faulty lot is missing from the suspects, even if its material skipped
@@ -29,6 +36,9 @@
 9. No two lots that are accepted differ only by invisible characters, the kind of space, or how an
    accent was typed.
 10. Spaces around a cell, quoted or not, never change the answer.
+11. Every unmarked lot that a common suspect or a faulty lot leads to is on the hold list, once.
+12. A complaint's picture has every route into its lots, whole.
+13. Choosing a complaint gives the same suspects and counts as blanking the other faulty marks.
 
 ## Other rules
 - Any lot may be marked, in any stage. A lot that's marked good can still be a suspect, and isn't
@@ -50,11 +60,21 @@
   header or an empty row, and even if the cell is never closed or has text after it.
 - A refusal gives the file and the line, but for a loop it names the lots instead. A file that isn't
   UTF-8 gets the line of its first bad byte, and the exit code of a file that can't be read.
-- In the picture and the list of suspects, an invisible left-to-right mark (U+200E) follows a name
-  in Arabic, Hebrew or another right-to-left script, to keep it in its place.
+- In the picture and both lists, an invisible left-to-right mark (U+200E) follows the name of a lot,
+  a stage or a complaint in Arabic, Hebrew or another right-to-left script, to keep it in its place.
 - `--stages` has to name each stage that has lots, once. A stage with no lots isn't drawn.
 - If the first lots listed skip a stage, and `--stages` isn't given, that stage is drawn too late and
   its transfers become references. The same lots are suspects.
 - Lots that any transfer links stay together, with the largest family first, so a lot with no
   transfers comes after them. Within a family, lots whose sources are all references are sorted by
   those, after the lots that were fed by the stage before.
+- With `--complaint`, the column `complaint` is a needed one, so a control character in any of its
+  cells is refused. Only the chosen complaint's lots have to be marked faulty.
+- Spaces around the name after `--complaint` are dropped, as they are around a cell. A mistake in
+  either file is reported before a name that no lot has.
+- Among reasons to hold a lot that are equally strong, the one with the fewest steps is given, and
+  then the first by name. A faulty reason's good descendants don't count, there or in the rows' order.
+- If there's no common suspect, `hold` says that others may be at risk. If nothing is faulty, it
+  prints what `suspects` does.
+- A complaint's picture keeps the whole mill's order of stages, and reorders the lots that it shows
+  by the transfers that it shows.
