@@ -112,6 +112,62 @@ pub fn Sample.headline(self) -> Text {
   }
 }
 
+pub table Filed | cell: Str {
+  blank         | ""
+  shade         | "shade"
+  longer        | "neps 2"
+  neps          | "neps"
+  capitals      | " NEPS"
+}
+
+// A sample with a column of complaints, of which neps is followed. The lot `reported` always has
+// it.
+pub data Season { sample: Sample, filed: [Filed; 10], reported: Number }
+
+fn Season.mark_of(self, lot: Int) -> Mark {
+  if lot == @reported { :faulty } else { @sample.marks[lot] }
+}
+
+fn Season.filed_for(self, lot: Int) -> Filed {
+  if lot == @reported { return :neps }
+  if @mark_of(lot) != :faulty and @filed[lot] is :neps | :capitals { :blank } else { @filed[lot] }
+}
+
+// The faulty lots that don't have neps.
+pub fn Season.set_aside(self) -> List<Int> {
+  List
+    .filled_by(10, lot => lot)
+    .filter(lot => @mark_of(lot) == :faulty and @filed_for(lot) is not :neps | :capitals)
+}
+
+// The sample with every faulty mark, whatever its complaint.
+pub fn Season.as_recorded(self) -> Sample {
+  var recorded = copy @sample
+  recorded.marks[@reported] = :faulty
+  recorded
+}
+
+// The sample with the other faulty marks blanked by hand.
+pub fn Season.blanked(self) -> Sample {
+  var blanked = @as_recorded()
+  for lot in @set_aside() { blanked.marks[lot] = :unmarked }
+  blanked
+}
+
+pub fn Season.lots_csv(self) -> Text {
+  plain = @as_recorded().lots_csv()
+  var text = "lot,stage,result,complaint\n"
+  for row, line in plain.lines()[1..] {
+    text.add("{line},{@filed_for((row + @sample.first_listed) % 10).cell}\n")
+  }
+
+  text
+}
+
+pub fn Season.mill(self) -> Mill {
+  records.read(@lots_csv(), csv_of(@sample.transfers()), @sample.stage_option(), "Neps")
+}
+
 pub fn single_spaced(line: Str) -> Text { line.words().list().join(" ") }
 
 // Builds a mill from words, such as "B:bale Y:yarn:good" and "B>Y".

@@ -5,7 +5,7 @@ import system
 import unicode
 import ./mill { Loop, Mill }
 import ./picture
-import ./records { BadRecord }
+import ./records { BadRecord, UnknownComplaint }
 import ./report
 
 // Nothing is saved until the system has said that it's none of the files that were read.
@@ -29,15 +29,22 @@ type Command =
 Command is cli.Cli
 
 data Options {
-  lots: cli.File,       // a CSV file with the columns lot, stage and result
+  lots: cli.File,  // a CSV file with the columns lot, stage and result
   transfers: cli.File,  // a CSV file with the columns from and to
-  out: cli.File?,       // save to this file, and print nothing
-  stages: StageList?,   // the stages in order, as in bale,blend,yarn (default: as first listed)
+  out: cli.File?,  // save to this file, and print nothing
+  stages: StageList?,  // the stages in order, as in bale,blend,yarn (default: as first listed)
+  complaint: ComplaintName?,  // follow just the lots with this name in the column complaint
 }
 
 Options is cli.Cli {
-  lots as "LOTS", transfers as "TRANSFERS", out as "-o --out FILE", stages as "--stages NAMES"
+  lots as "LOTS",
+  transfers as "TRANSFERS",
+  out as "-o --out FILE",
+  stages as "--stages NAMES",
+  complaint as "--complaint NAME"
 }
+
+type ComplaintName = Text where not unicode.trim(it).is_empty(), "can't be blank"
 
 type StageList = Text
   where has_distinct_stages(it), "should name each stage once, with commas between"
@@ -74,7 +81,8 @@ fn load(options: Options) -> Mill {
   lots_csv = read_input(options.lots)
   transfers_csv = read_input(options.transfers)
   stage_order = options.stages.map(list => stage_names(list)) else []
-  records.read(lots_csv, transfers_csv, stage_order) catch e {
+  complaint = options.complaint.map(name => "{unicode.trim(name)}")
+  records.read(lots_csv, transfers_csv, stage_order, complaint) catch e {
     message = match e {
       BadRecord(bad) => {
         file = match bad.file {
@@ -87,6 +95,10 @@ fn load(options: Options) -> Mill {
       Loop(found) => {
         route = found.names.join(" > ")
         "{options.transfers}: a lot can't go into itself: {route} > {found.names[0]}"
+      }
+      UnknownComplaint(unknown) => fail Stop {
+        exit_code: cannot_start,
+        message: "{options.lots}: no lot has the complaint \"{unknown.name}\"",
       }
     }
 

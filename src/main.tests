@@ -275,3 +275,75 @@ test "--stages has to name each stage once" with scenarios {
     expect refused.exit_code == 2 and refused.stderr.contains("should name each stage once")
   })
 }
+
+const season_lots = """
+  lot,stage,result,complaint
+  B1,bale,,
+  B2,bale,,
+  B3,bale,,
+  M1,blend,,
+  M2,blend,,
+  M3,blend,,
+  Y1,yarn,faulty,neps
+  Y2,yarn,faulty,Neps
+  Y3,yarn,,
+  Y4,yarn,good,
+  Y5,yarn,faulty,shade
+  Y6,yarn,faulty,
+  C1,cone,,
+  C2,cone,,
+
+  """
+
+const season_transfers =
+  "from,to\nB1,M1\nB2,M1\nB2,M2\nB3,M3\nM1,Y1\nM1,Y2\nM1,Y3\nM2,Y4\nM2,Y5\nM3,Y6\nY1,C1\nY4,C2\n"
+
+fn run_on_season(command: Str) -> CommandResult { run_on(command, season_lots, season_transfers) }
+
+test "--complaint sets the other faulty lots aside" with scenarios {
+  expected = """
+    14 lots in 4 stages, and 12 transfers. Marked: 2 faulty, 1 good.
+    Complaint: neps. Set aside: 2 other faulty lots.
+    3 common suspects. Each leads to every faulty lot. The fewer good descendants, the likelier.
+
+    lot  stage  faulty lots  good descendants
+    M1   blend       2 of 2                 0
+    B1   bale        2 of 2                 0
+    B2   bale        2 of 2                 1
+
+    """
+
+  with_records(() => {
+    expect run_on_season("suspects --complaint {each("neps", "' neps\u{a0}'")}")
+      == CommandResult { stdout: expected }
+  })
+}
+
+test "--complaint needs its column" with scenarios {
+  lots = "lot,stage,result\nB1,bale,\nY1,yarn,faulty\n"
+  with_records(() => {
+    expect run_on("draw --complaint neps", lots, "from,to\nB1,Y1\n")
+      == refusal(1, "lots.csv: line 1: there's no column called \"complaint\"")
+  })
+}
+
+test "a lot of the complaint has to be marked faulty" with scenarios {
+  lots = "lot,stage,result,complaint\nB1,bale,,\nY1,yarn,good,shade\nY2,yarn,faulty,neps\n"
+    + "Y3,yarn,, Neps\n"
+  with_records(() => {
+    expect run_on("suspects --complaint neps", lots, "from,to\nB1,Y1\nB1,Y2\nB1,Y3\n") == refusal(
+      1,
+      "lots.csv: line 5: this lot has the complaint \"Neps\", but isn't marked faulty",
+    )
+  })
+}
+
+test "--complaint has to name a complaint" with scenarios {
+  with_records(() => {
+    expect run_on_season("suspects --complaint slubs")
+      == refusal(2, "lots.csv: no lot has the complaint \"slubs\"")
+    refused = run_on_season("suspects --complaint '{each("", " ", "\u{3000}")}'")
+    expect refused.exit_code == 2 and refused.stdout == ""
+    expect refused.stderr.contains("--complaint") and refused.stderr.contains("can't be blank")
+  })
+}

@@ -6,8 +6,12 @@ pub type Mark = unmarked | good | faulty
 // `stage` is an index into the mill's stages, and `sources` are the lots that went into this one.
 pub data Lot { name: Text, stage: Size, mark: Mark, sources: List<Size> = [] }
 
+// The one complaint that's being followed. Only its lots are marked faulty, and `set_aside` counts
+// the others that were, which are now unmarked.
+pub data Complaint { name: Text, set_aside: Int }
+
 // Each lot comes after its sources, so one pass from the end follows material all the way back.
-pub data Mill { stages: List<Text>, lots: List<Lot> }
+pub data Mill { stages: List<Text>, lots: List<Lot>, complaint: Complaint? = none }
   where every lot in lots { lot.stage < stages.size },
     every index, lot in lots {
       every source in lot.sources { source < index }

@@ -13,7 +13,7 @@ import ./tracing { Finding }
 
 const title = "Cotton lot staircase"
 const margin = 24
-const staircase_top = 100
+const line_height = 17
 const name_padding = 6
 const tab_width = 18
 const stage_colors = 6  // as in style.html
@@ -39,12 +39,17 @@ pub fn draw(records: Mill) -> Text {
   found = tracing.findings(records)
   subject = Subject { records, found, highlights: highlights.of_lots(records, found) }
   grids = layout.grids(records, ordering.ranks(records))
+  lines = report.opening(records)
+  staircase_top = 100 + (lines.size - 1) * line_height
   bands = geometry.bands(grids, margin, staircase_top, (number, lots) => {
     name_length(subject, number, lots)
   })
 
-  summary = report.summary(records)
-  var shapes: List<Html> = [svg.text("title", margin, 40, title), svg.text("", margin, 60, summary)]
+  var shapes: List<Html> = [svg.text("title", margin, 40, title)]
+  for at, line in lines {
+    shapes.push(svg.text("", margin, 60 + at * line_height, line))
+  }
+
   for number, grid in grids {
     (sources, targets) = (bands[number], bands[number + 1])
     add_grid(edit shapes, sources, targets)
@@ -66,7 +71,8 @@ pub fn draw(records: Mill) -> Text {
 
   last = bands[bands.size - 1]
   corner = last.names_box()
-  right = max(max(corner.right(), panel_left + aside.width()), margin + svg.text_length(summary))
+  var right = max(corner.right(), panel_left + aside.width())
+  for line in lines { right = max(right, margin + svg.text_length(line)) }
   svg.document(right + margin, max(corner.bottom(), panel_bottom) + margin, title, shapes)
 }
 

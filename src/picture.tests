@@ -1,6 +1,6 @@
 // These tests read the SVG as a person would: by what each cell lines up with.
 import unicode
-import ./helpers { Sample, mill_of, single_spaced }
+import ./helpers { Sample, Season, mill_of, single_spaced }
 
 data Shape { classes: List<Text>, at: Rectangle }
 
@@ -367,4 +367,29 @@ test "the panel lists the likeliest suspects, and counts the rest" {
   expect picture.contains(">23 common suspects<") and picture.contains(">and 3 more,")
   expect picture.contains(">B20  bale        1 of 1                 0<")
   expect not picture.contains(">B00  bale")
+}
+
+test "a complaint's line is below the summary, on the page and clear of the rest" (
+  season: Season,
+  is_long: Bool,
+) {
+  var records = season.mill()
+  if is_long {
+    records.complaint = mill.Complaint { name: "neps".repeat(100), set_aside: 0 }
+  }
+
+  picture = draw(records)
+  (_, some(body)) = picture.cut_text("</text>\n") else panic("there's a title")
+  lines = body.lines()
+  count = lines.find_where(line => not line.starts_with("<text")) else panic("there are shapes")
+  expect lines[..count].map(line => "{words_in(line)}") == report.opening(records)
+
+  var bottom = 40
+  for line in lines[..count] {
+    expect number(line, "y") >= bottom + 11
+    bottom = number(line, "y")
+    expect 10 * number(line, "x") + 66 * words_in(line).size <= 10 * look_at(picture).page.width
+  }
+
+  for line in lines.filter(line => line.starts_with("<rect")) { expect number(line, "y") > bottom }
 }

@@ -1,7 +1,7 @@
 // Reads the quality manager's two CSV files: one of lots, and one of transfers.
 import csv
 import unicode
-import ./mill { Lot, Mark, Mill }
+import ./mill { Complaint, Lot, Mark, Mill }
 import ./names { appearance }
 import ./rows
 
@@ -18,9 +18,13 @@ pub type Problem =
   | unknown_result(Text)
   | unknown_stage(Text)
   | unknown_lot(Text)
+  | not_faulty(Text)
   | no_lots
 
 pub data BadRecord { file: File, line: Int, problem: Problem }
+
+// The records are sound, but no lot has the complaint that was chosen.
+pub data UnknownComplaint { name: Text }
 
 pub fn Problem.message(self) -> Text {
   match self {
@@ -35,6 +39,7 @@ pub fn Problem.message(self) -> Text {
     :unknown_result(word) => "a result is good, faulty or blank, and not \"{word}\""
     :unknown_stage(name) => "\"{name}\" isn't one of the stages that were given"
     :unknown_lot(name) => "\"{name}\" isn't in the list of lots"
+    :not_faulty(complaint) => "this lot has the complaint \"{complaint}\", but isn't marked faulty"
     :no_lots => "there are no lots below the header"
   }
 }
@@ -117,21 +122,38 @@ fn Ledger.order_stages(edit self, stage_order: [Text]) {
   @stages = ordered
 }
 
-// If `stage_order` is empty, the stages come in the order that they're first listed.
-pub fn read(lots_csv: Str, transfers_csv: Str, stage_order: [Text] = []) -> Mill {
+// If `stage_order` is empty, the stages come in the order that they're first listed. If a
+// `complaint` is chosen, only its lots stay faulty.
+pub fn read(
+  lots_csv: Str,
+  transfers_csv: Str,
+  stage_order: [Text] = [],
+  complaint: Str? = none,
+) -> Mill {
   // A name in the picture or the report can only mean one lot.
   claim if succeeds { result.lots.all_distinct(lot => lot.name) }
   claim if succeeds { result.lots.all_distinct(lot => appearance(lot.name)) }
 
-  var ledger = Ledger {}
-  last_line = each_row(:lots, lots_csv, ["lot", "stage", "result"], row => {
+  var columns: List<Str> = ["lot", "stage", "result"]
+  if complaint is not none { columns.push("complaint") }
+
+  var ledger = Ledger {}, set_aside = 0
+  last_line = each_row(:lots, lots_csv, columns, row => {
     name = name_in(row, "lot")
     stage_name = name_in(row, "stage")
     if not stage_order.is_empty() and not stage_order.has(stage_name) {
       fail Problem.unknown_stage(stage_name)
     }
 
-    ledger.add_lot(name, stage_name, mark_in(row))
+    recorded = mark_in(row)
+    mark = if complaint is some(chosen) {
+      mark_under(chosen, recorded, cell_in(row, "complaint"))
+    } else {
+      recorded
+    }
+
+    if mark != recorded { set_aside += 1 }
+    ledger.add_lot(name, stage_name, mark)
   })
 
   if ledger.lots.is_empty() {
@@ -143,7 +165,20 @@ pub fn read(lots_csv: Str, transfers_csv: Str, stage_order: [Text] = []) -> Mill
   })
 
   if not stage_order.is_empty() { ledger.order_stages(stage_order) }
-  Mill.of(ledger.stages.keys(), ledger.lots)
+  var records = Mill.of(ledger.stages.keys(), ledger.lots)
+  if complaint is some(name) {
+    if records.count_marked(:faulty) == 0 { fail UnknownComplaint { name } }
+    records.complaint = Complaint { name, set_aside }
+  }
+
+  records
+}
+
+// How a lot counts while the `chosen` complaint is followed, given its own mark and complaint.
+fn mark_under(chosen: Str, recorded: Mark, complaint: Str) -> Mark {
+  is_chosen = complaint.equals_no_case_ascii(chosen)
+  if is_chosen and recorded != :faulty { fail Problem.not_faulty(complaint) }
+  if recorded == :faulty and not is_chosen { :unmarked } else { recorded }
 }
 
 data Row { header: [Text], cells: [Text] }

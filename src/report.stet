@@ -7,7 +7,14 @@ import ./tracing { Finding }
 // A conclusion, and the lots that it's about, likeliest first.
 pub data Verdict { headline: Text, advice: Text, lots: List<Size> = [] }
 
-pub fn summary(records: Mill) -> Text {
+// The lines that every answer begins with.
+pub fn opening(records: Mill) -> List<Text> {
+  complaint = records.complaint else return [summary(records)]
+  others = complaint.set_aside.with_noun("other faulty lot", "other faulty lots")
+  [summary(records), "Complaint: {direction.closed(complaint.name)}. Set aside: {others}."]
+}
+
+fn summary(records: Mill) -> Text {
   lots = records.lots.size.with_noun("lot", "lots")
   stages = records.stages.size.with_noun("stage", "stages")
   transfers = records.transfer_count().with_noun("transfer", "transfers")
@@ -100,6 +107,6 @@ fn in_columns(rows: [[Text; 4]]) -> Text {
 pub fn text(records: Mill) -> Text {
   found = tracing.findings(records)
   Verdict { headline, advice, lots } = verdict(records, found)
-  opening = "{summary(records)}\n{headline}. {advice}\n"
-  if lots.is_empty() { opening } else { "{opening}\n{lot_table(records, found, lots)}" }
+  above = "{opening(records).join("\n")}\n{headline}. {advice}\n"
+  if lots.is_empty() { above } else { "{above}\n{lot_table(records, found, lots)}" }
 }

@@ -1,4 +1,4 @@
-import ./helpers { Sample, mill_of, single_spaced }
+import ./helpers { Sample, Season, mill_of, single_spaced }
 
 test "without a complaint there's nothing to follow" {
   expect text(mill_of("B:bale Y:yarn:good", "B>Y")) == """
@@ -56,4 +56,22 @@ test "the report matches a slow model" (sample: Sample) {
   titles: List<Text> = ["", "lot stage faulty lots good descendants"]
   expect lines[2..].map(line => single_spaced(line))
     == if rows.is_empty() { [] } else { titles + rows }
+}
+
+test "a complaint's line follows the summary, and the rest is as if the others were blank" (
+  season: Season,
+) {
+  count = season.set_aside().size
+  line = "Complaint: Neps. Set aside: {count} other faulty lot{if count == 1 { "" } else { "s" }}."
+  (first, some(rest)) = text(season.blanked().mill()).cut('\n') else panic("there's a summary")
+  expect text(season.mill()) == "{first}\n{line}\n{rest}"
+}
+
+test "a complaint's name and number are written as the others are" {
+  records = Mill {
+    ..mill_of("Y:yarn:faulty", ""),
+    complaint: mill.Complaint { name: "عقد", set_aside: 1200 },
+  }
+
+  expect opening(records)[1] == "Complaint: عقد\u{200e}. Set aside: 1,200 other faulty lots."
 }
