@@ -112,6 +112,41 @@ pub fn Sample.headline(self) -> Text {
   }
 }
 
+// The fewest transfers from one lot to another, if it is or leads to it.
+pub fn Sample.steps(self, from: Int, to: Int) -> Int? {
+  var reached: List<Int> = [from]
+  for steps in 0..10 {
+    if reached.has(to) { return steps }
+    reached = Set.of(@transfers().filter(link => reached.has(link.0)).map(link => link.1)).keys()
+  }
+
+  none
+}
+
+pub data HeldLot { lot: Int, reason: Int, steps: Int }
+
+// The lots to hold, in the list's order.
+pub fn Sample.held(self) -> List<HeldLot> {
+  var for_faulty = List<HeldLot>(), for_suspects = List<HeldLot>()
+  for lot in @marked(:unmarked) {
+    routes = List
+      .filled_by(10, reason => reason)
+      .filter_map(reason => @steps(reason, lot).map(steps => HeldLot { lot, reason, steps }))
+    faulty = routes.filter(row => @marks[row.reason] == :faulty)
+    suspects = routes.filter(row => @is_suspect(row.reason))
+    if faulty.min_by(row => (row.steps, row.reason)) is some(row) {
+      for_faulty.push(row)
+    } else if suspects.min_by(row => (@good_count(row.reason), row.steps, row.reason))
+        is some(row) {
+      for_suspects.push(row)
+    }
+  }
+
+  for_faulty.sort_by(row => (-@step_of(row.lot), row.steps, row.lot))
+  for_suspects.sort_by(row => (@good_count(row.reason), -@step_of(row.lot), row.steps, row.lot))
+  for_faulty + for_suspects
+}
+
 pub table Filed | cell: Str {
   blank         | ""
   shade         | "shade"
