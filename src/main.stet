@@ -25,6 +25,7 @@ claim never uses files except [io.read, io.is_same_file, io.save_or_print]
 type Command =
   | draw(Options)      // draw the staircase as SVG
   | suspects(Options)  // list the sources that are common to the complaints
+  | hold(Options)      // list the lots that mustn't ship
 
 Command is cli.Cli
 
@@ -127,6 +128,7 @@ fn run(command: Command) {
   match command {
     :draw(options) => deliver(picture.draw(load(options)), options)
     :suspects(options) => deliver(report.text(load(options)), options)
+    :hold(options) => deliver(report.hold_list(load(options)), options)
   }
 }
 

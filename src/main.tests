@@ -232,7 +232,7 @@ test "the picture is printed or saved" with scenarios {
 test "the output never replaces the records" with scenarios {
   out = each("lots.csv", "./transfers.csv")
   with_records(() => {
-    expect run_command("{each("draw", "suspects")} lots.csv transfers.csv -o {out}")
+    expect run_command("{each("draw", "suspects", "hold")} lots.csv transfers.csv -o {out}")
       == refusal(2, "{out}: the output would replace the records")
     expect read_file("lots.csv") == lots_csv and read_file("transfers.csv") == transfers_csv
   })
@@ -331,10 +331,15 @@ test "a lot of the complaint has to be marked faulty" with scenarios {
   lots = "lot,stage,result,complaint\nB1,bale,,\nY1,yarn,good,shade\nY2,yarn,faulty,neps\n"
     + "Y3,yarn,, Neps\n"
   with_records(() => {
-    expect run_on("suspects --complaint neps", lots, "from,to\nB1,Y1\nB1,Y2\nB1,Y3\n") == refusal(
-      1,
-      "lots.csv: line 5: this lot has the complaint \"Neps\", but isn't marked faulty",
+    expect run_on(
+      "{each("draw", "suspects", "hold")} --complaint neps",
+      lots,
+      "from,to\nB1,Y1\nB1,Y2\nB1,Y3\n",
     )
+      == refusal(
+        1,
+        "lots.csv: line 5: this lot has the complaint \"Neps\", but isn't marked faulty",
+      )
   })
 }
 
@@ -345,5 +350,88 @@ test "--complaint has to name a complaint" with scenarios {
     refused = run_on_season("suspects --complaint '{each("", " ", "\u{3000}")}'")
     expect refused.exit_code == 2 and refused.stdout == ""
     expect refused.stderr.contains("--complaint") and refused.stderr.contains("can't be blank")
+  })
+}
+
+test "the lots to hold for one complaint include a lot that was set aside" with scenarios {
+  expected = """
+    14 lots in 4 stages, and 12 transfers. Marked: 2 faulty, 1 good.
+    Complaint: NEPS. Set aside: 2 other faulty lots.
+    8 lots to hold.
+
+    lot  stage  because of   steps
+    C1   cone   Y1 (faulty)      1
+    Y3   yarn   M1 (0 good)      1
+    M1   blend  M1 (0 good)      0
+    B1   bale   B1 (0 good)      0
+    C2   cone   B2 (1 good)      3
+    Y5   yarn   B2 (1 good)      2
+    M2   blend  B2 (1 good)      1
+    B2   bale   B2 (1 good)      0
+
+    """
+
+  with_records(() => {
+    expect run_on_season("hold --complaint NEPS") == CommandResult { stdout: expected }
+  })
+}
+
+test "with no common suspect, just what the faulty lots went into is held" with scenarios {
+  expected = """
+    14 lots in 4 stages, and 12 transfers. Marked: 4 faulty, 1 good.
+    1 lot to hold. With no common suspect, others may be at risk.
+
+    lot  stage  because of   steps
+    C1   cone   Y1 (faulty)      1
+
+    """
+
+  with_records(() => {
+    expect run_on_season("hold") == CommandResult { stdout: expected }
+  })
+}
+
+test "reused waste is followed, and ties go to the fewest steps and then the name" with scenarios {
+  lots = "lot,stage,result\nB2,bale,\nB1,bale,\nM1,blend,\nM2,blend,\nS1,sliver,\nS2,sliver,\n"
+    + "S3,sliver,\nY1,yarn,faulty\nY2,yarn,faulty\nY3,yarn,\nY4,yarn,\nY5,yarn,\nC1,cone,\n"
+  transfers = "from,to\nB1,M1\nB2,M1\nM1,S1\nM1,S2\nS1,Y1\nS2,Y2\nS1,M2\nM2,S3\nS3,Y3\nS2,Y4\n"
+    + "S3,Y5\nB2,Y5\nB1,Y5\nY2,C1\nY1,C1\nB2,C1\n"
+  expected = """
+    13 lots in 5 stages, and 16 transfers. Marked: 2 faulty, 0 good.
+    11 lots to hold.
+
+    lot  stage   because of   steps
+    C1   cone    Y1 (faulty)      1
+    Y5   yarn    B1 (0 good)      1
+    Y4   yarn    M1 (0 good)      2
+    Y3   yarn    M1 (0 good)      4
+    S1   sliver  M1 (0 good)      1
+    S2   sliver  M1 (0 good)      1
+    S3   sliver  M1 (0 good)      3
+    M1   blend   M1 (0 good)      0
+    M2   blend   M1 (0 good)      2
+    B1   bale    B1 (0 good)      0
+    B2   bale    B2 (0 good)      0
+
+    """
+
+  with_records(() => {
+    expect run_on("hold", lots, transfers) == CommandResult { stdout: expected }
+  })
+}
+
+test "with nothing to hold, there's no table" with scenarios {
+  lots =
+    "lot,stage,result,complaint\nB1,bale,,\nY1,yarn,faulty,neps\nY2,yarn,good,\nC1,cone,good,\n"
+  expected = """
+    4 lots in 3 stages, and 2 transfers. Marked: 1 faulty, 2 good.
+    Complaint: neps. Set aside: 0 other faulty lots.
+    0 lots to hold. With no common suspect, others may be at risk.
+
+    """
+
+  with_records(() => {
+    expect run_on("hold --complaint neps", lots, "from,to\nB1,Y2\nY1,C1\n")
+      == CommandResult { stdout: expected }
   })
 }

@@ -234,6 +234,7 @@ test "words stay in order in the picture and the report, in any alphabet" (
   }
 
   for line in report.text(renamed).lines() { expect keeps_its_order(line) }
+  for line in report.hold_list(renamed).lines() { expect keeps_its_order(line) }
 }
 
 fn number_of(label: Label) -> Int { label.name[1..].to_int() else panic("names are L0 to L9") }

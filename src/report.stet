@@ -1,6 +1,7 @@
 // The findings in words.
 import unicode
 import ./direction
+import ./holds { Held }
 import ./mill { Mill }
 import ./tracing { Finding }
 
@@ -85,20 +86,49 @@ pub fn lot_table(records: Mill, found: [Finding], lots: [Size]) -> Text {
     ])
   }
 
-  in_columns(rows)
+  in_columns(rows, first_number: 2)
 }
 
-// Aligns two columns of names to the left, and two of numbers to the right. unicode.format_table
-// would drop the marks that close right-to-left names.
-fn in_columns(rows: [[Text; 4]]) -> Text {
+fn hold_table(records: Mill, found: [Finding], held: [Held]) -> Text {
+  var rows: List<[Text; 4]> = [["lot", "stage", "because of", "steps"]]
+  for row in held {
+    lot = records.lots[row.lot]
+    reason = records.lots[row.reason.lot]
+    good = found[row.reason.lot].good_count
+    evidence = if reason.mark == :faulty { "faulty" } else { "{good.with_commas()} good" }
+    rows.push([
+      direction.closed(lot.name),
+      direction.closed(records.stages[lot.stage]),
+      "{direction.closed(reason.name)} ({evidence})",
+      row.reason.steps.with_commas(),
+    ])
+  }
+
+  in_columns(rows, first_number: 3)
+}
+
+// Aligns the columns of names to the left, and those from `first_number` on to the right.
+// unicode.format_table would drop the marks that close right-to-left names.
+fn in_columns(rows: [[Text; 4]], first_number: Int) -> Text {
   var widths = [0; 4], text = ""
   for row in rows {
     for at, cell in row { widths[at] = max(widths[at], unicode.display_width(cell)) }
   }
 
   for row in rows {
-    text.add("{unicode.pad_end(row[0], widths[0])}  {unicode.pad_end(row[1], widths[1])}  ")
-    text.add("{unicode.pad_start(row[2], widths[2])}  {unicode.pad_start(row[3], widths[3])}\n")
+    for at, cell in row {
+      if at > 0 { text.add("  ") }
+      width = widths[at]
+      text.add(
+        if at < first_number {
+          unicode.pad_end(cell, width)
+        } else {
+          unicode.pad_start(cell, width)
+        }
+      )
+    }
+
+    text.push('\n')
   }
 
   text
@@ -109,4 +139,15 @@ pub fn text(records: Mill) -> Text {
   Verdict { headline, advice, lots } = verdict(records, found)
   above = "{opening(records).join("\n")}\n{headline}. {advice}\n"
   if lots.is_empty() { above } else { "{above}\n{lot_table(records, found, lots)}" }
+}
+
+pub fn hold_list(records: Mill) -> Text {
+  if records.count_marked(:faulty) == 0 { return text(records) }
+
+  found = tracing.findings(records)
+  held = holds.to_hold(records, found)
+  has_suspect = found.any(lot => lot.is_suspect)
+  warning = if has_suspect { "" } else { " With no common suspect, others may be at risk." }
+  above = "{opening(records).join("\n")}\n{held.size.with_noun("lot", "lots")} to hold.{warning}\n"
+  if held.is_empty() { above } else { "{above}\n{hold_table(records, found, held)}" }
 }

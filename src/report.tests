@@ -75,3 +75,43 @@ test "a complaint's name and number are written as the others are" {
 
   expect opening(records)[1] == "Complaint: عقد\u{200e}. Set aside: 1,200 other faulty lots."
 }
+
+test "without a complaint, the hold list says what the list of suspects does" {
+  records = mill_of("B:bale Y:yarn:good", "B>Y")
+  expect hold_list(records) == text(records)
+}
+
+test "the hold list's numbers have commas, and its columns go by the names' widths" {
+  chain = List.filled_by(1000, n => "G{n}:yarn:good ").join("")
+  links = List.filled_by(999, n => "G{n}>G{n + 1} ").join("")
+  records = mill_of("棉花包:bale F:yarn:faulty {chain} C:cone", "棉花包>F 棉花包>G0 {links} G999>C")
+  expect hold_list(records) == """
+    1,003 lots in 3 stages, and 1,002 transfers. Marked: 1 faulty, 1,000 good.
+    2 lots to hold.
+
+    lot     stage  because of           steps
+    C       cone   棉花包 (1,000 good)  1,001
+    棉花包  bale   棉花包 (1,000 good)      0
+
+    """
+}
+
+test "the hold list matches a slow model" (season: Season) {
+  sample = season.blanked()
+  rows = sample.held().map(row => {
+    is_faulty = sample.marks[row.reason] == :faulty
+    evidence = if is_faulty { "faulty" } else { "{sample.good_count(row.reason)} good" }
+    "L{row.lot} {sample.stage_of(row.lot)} L{row.reason} ({evidence}) {row.steps}"
+  })
+
+  var count = if rows.size == 1 { "1 lot to hold." } else { "{rows.size} lots to hold." }
+  if every lot in 0..10 { not sample.is_suspect(lot) } {
+    count.add(" With no common suspect, others may be at risk.")
+  }
+
+  listed = hold_list(season.mill())
+  lines = listed.lines().map(line => single_spaced(line))
+  titles: List<Text> = ["", "lot stage because of steps"]
+  expect lines[..3] == opening(season.mill()) + [count]
+  expect lines[3..] == if rows.is_empty() { [] } else { titles + rows }
+}
