@@ -147,6 +147,28 @@ pub fn Sample.held(self) -> List<HeldLot> {
   for_faulty + for_suspects
 }
 
+// The lots in the picture, if the faulty ones are the complaint that's followed.
+pub fn Sample.complaint_lots(self) -> List<Int> {
+  lots = List.filled_by(10, lot => lot)
+  faulty = @marked(:faulty)
+  causes = faulty + lots.filter(lot => @is_suspect(lot))
+  lots.filter(lot => {
+    faulty.has(lot)
+      or faulty.any(to => @descends(lot, to))
+      or causes.any(from => @descends(from, lot))
+  })
+}
+
+pub fn Sample.complaint_stages(self) -> List<Text> {
+  stages = @complaint_lots().map(lot => @stage_of(lot))
+  @drawn_stages().filter(stage => stages.has(stage))
+}
+
+pub fn Sample.complaint_transfers(self) -> List<(Int, Int)> {
+  lots = @complaint_lots()
+  Set.of(@transfers()).keys().filter(((from, to)) => lots.has(from) and lots.has(to)).sorted()
+}
+
 pub table Filed | cell: Str {
   blank         | ""
   shade         | "shade"
