@@ -435,3 +435,26 @@ test "with nothing to hold, there's no table" with scenarios {
       == CommandResult { stdout: expected }
   })
 }
+
+test "a complaint's picture says how much of the mill it shows" with scenarios {
+  with_records(() => {
+    picture = run_on_season("draw --complaint neps").stdout
+    expect picture.contains(">14 lots in 4 stages, and 12 transfers. Marked: 2 faulty, 1 good.<")
+    expect picture.contains(">Complaint: neps. Set aside: 2 other faulty lots.<")
+    expect picture.contains(">Showing 11 of 14 lots and 10 of 12 transfers.<")
+    expect picture.count("<rect class='cell") == 10
+    expect not run_on_season("draw").stdout.contains("Showing")
+  })
+}
+
+test "a mistake in the part that isn't shown is still refused" with scenarios {
+  (row, message) = each(
+    ("B3,M9", "line 14: \"M9\" isn't in the list of lots"),
+    ("M3,B3", "a lot can't go into itself: M3 > B3 > M3"),
+  )
+
+  with_records(() => {
+    expect run_on("draw --complaint neps", season_lots, "{season_transfers}{row}\n")
+      == refusal(1, "transfers.csv: {message}")
+  })
+}

@@ -1,6 +1,7 @@
 // Draws the staircase as SVG.
 import markup
 import ./direction
+import ./excerpt { Excerpt }
 import ./geometry { Band, Rectangle, Span }
 import ./highlights { Highlight }
 import ./layout { Grid }
@@ -18,28 +19,44 @@ const name_padding = 6
 const tab_width = 18
 const stage_colors = 6  // as in style.html
 
-// The records, and what's been found out about each lot.
-type Subject { records: Mill, found: List<Finding>, highlights: List<Highlight> }
+// The whole mill, what's been found out about each of its lots, and the part that's shown.
+type Subject {
+  records: read Mill,
+  found: List<Finding>,
+  highlights: List<Highlight>,
+  shown: read Excerpt,
+}
   claim tracing.are_findings(@found, @records.lots)
   claim highlights.blames_suspects(@highlights, @records.lots)
 
+// Grids and bands number the lots that are shown. This gives such a lot's index in the whole mill.
+fn Subject.origin(self, lot: Size) -> Size { @shown.lot_origins[lot] }
+
 pub fn draw(records: Mill) -> Text {
-  // Each of the mill's grids has its cells drawn once, where its own two bands cross.
-  claim add_cells.calls.size == records.stages.size
+  found = tracing.findings(records)
+  shown = excerpt.to_show(records, found)
+  draw_subject(Subject { records, found, highlights: highlights.of_lots(records, found), shown })
+}
+
+fn draw_subject(subject: Subject) -> Text {
+  // Each of the shown grids has its cells drawn once, where its own two bands cross.
+  claim add_cells.calls.size == subject.shown.part.stages.size
   claim before add_cells(_, _, grid, sources, targets) {
     number = add_cells.calls.size
     (last layout.grids(laid_out, _) returned grids
-        and laid_out == records
+        and laid_out == subject.shown.part
         and grids.get(number) == grid)
       and last geometry.bands returned bands
       and bands.get(number) == sources
       and bands.get(number + 1) == targets
   }
 
-  found = tracing.findings(records)
-  subject = Subject { records, found, highlights: highlights.of_lots(records, found) }
-  grids = layout.grids(records, ordering.ranks(records))
-  lines = report.opening(records)
+  records = subject.records
+  shown = subject.shown
+  var lines = report.opening(records)
+  if records.complaint is not none { lines.push(report.showing(shown.part, records)) }
+
+  grids = layout.grids(shown.part, ordering.ranks(shown.part))
   staircase_top = 100 + (lines.size - 1) * line_height
   bands = geometry.bands(grids, margin, staircase_top, (number, lots) => {
     name_length(subject, number, lots)
@@ -59,11 +76,14 @@ pub fn draw(records: Mill) -> Text {
   }
 
   for number, band in bands {
-    if number > 0 { add_stage_tab(edit shapes, records, number - 1, band) }
+    if number > 0 {
+      add_stage_tab(edit shapes, records, shown.stage_origins[number - 1], band)
+    }
+
     for position in 0..band.lots.size { add_name(edit shapes, subject, band, position) }
   }
 
-  aside = Panel(records, found, subject.highlights)
+  aside = Panel(records, subject.found, subject.highlights)
   panel_top = staircase_top - tab_width
   panel_bottom = panel_top + aside.height()
   panel_left = geometry.clear_from(bands, panel_bottom + tab_width + margin) + margin
@@ -77,8 +97,9 @@ pub fn draw(records: Mill) -> Text {
 }
 
 fn name_length(subject: Subject, band_number: Int, lots: [Size]) -> Size {
-  longest = lots.map(lot => svg.text_length(caption(subject, lot))).max() else return 0
-  heading = if band_number > 0 { subject.records.stages[band_number - 1] } else { "" }
+  longest =
+    lots.map(lot => svg.text_length(caption(subject, subject.origin(lot)))).max() else return 0
+  heading = if band_number > 0 { subject.shown.part.stages[band_number - 1] } else { "" }
   max(longest, svg.text_length(heading)) + 2 * name_padding
 }
 
@@ -131,7 +152,7 @@ fn add_guides(edit shapes: List<Html>, band: Band, lane_count: Int, along: Span)
 // Tints the lanes that suspect material took, for the eye to follow from one grid to the next.
 fn add_routes(edit shapes: List<Html>, subject: Subject, band: Band, lane_count: Int, along: Span) {
   for position in 0..lane_count {
-    route = subject.highlights[band.lots[position]].route
+    route = subject.highlights[subject.origin(band.lots[position])].route
     if route.is_suspicious() {
       shapes.push(svg.rectangle("route {route.name}", band.rectangle(band.lane(position), along)))
     }
@@ -156,7 +177,7 @@ fn add_cells(edit shapes: List<Html>, subject: Subject, grid: Grid, sources: Ban
   lots = subject.records.lots
   for target, cells in grid.cells {
     for source in cells {
-      (from, to) = (grid.sources[source], grid.targets[target])
+      (from, to) = (subject.origin(grid.sources[source]), subject.origin(grid.targets[target]))
       at = geometry.cell_box(sources, source, targets, target)
       emphasis = highlights.of_transfer(subject.highlights[from], subject.highlights[to])
       is_reference = source >= grid.first_reference
@@ -200,20 +221,20 @@ fn add_name(edit shapes: List<Html>, subject: Subject, band: Band, position: Int
   claim before svg.rectangle(class, plate) {
     geometry.is_inside(plate, band.name_box(position))
       and last name_colors(_, lot) returned colors
-      and lot == band.lots[position]
+      and lot == subject.shown.lot_origins[band.lots[position]]
       and class == "plate " + colors.0
   }
 
   claim before text_on(plate, _, _, words) {
     svg.rectangle(at: plate) called
       and last caption(_, lot) returned text
-      and lot == band.lots[position]
+      and lot == subject.shown.lot_origins[band.lots[position]]
       and words == text
   }
 
   claim shapes.size == old shapes.size + 2
 
-  index = band.lots[position]
+  index = subject.origin(band.lots[position])
   (color, ink) = name_colors(subject, index)
   plate = plate_in(band, band.lane(position))
   borrowed = if position >= band.first_reference { " borrowed" } else { "" }

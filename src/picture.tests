@@ -292,7 +292,10 @@ test "a cell's color says which routes to the complaints it's on" (sample: Sampl
 }
 
 test "just the lanes that suspect material took are tinted" (sample: Sample) {
-  picture = draw(sample.mill())
+  expect_tints(sample, draw(sample.mill()))
+}
+
+fn expect_tints(sample: Sample, picture: Str) {
   seen = look_at(picture)
   tints =
     picture.lines().filter(line => line.starts_with("<rect class='route")).map(line => shape(line))
@@ -370,7 +373,7 @@ test "the panel lists the likeliest suspects, and counts the rest" {
   expect not picture.contains(">B00  bale")
 }
 
-test "a complaint's line is below the summary, on the page and clear of the rest" (
+test "a complaint's two lines are below the summary, on the page and clear of the rest" (
   season: Season,
   is_long: Bool,
 ) {
@@ -383,7 +386,13 @@ test "a complaint's line is below the summary, on the page and clear of the rest
   (_, some(body)) = picture.cut_text("</text>\n") else panic("there's a title")
   lines = body.lines()
   count = lines.find_where(line => not line.starts_with("<text")) else panic("there are shapes")
-  expect lines[..count].map(line => "{words_in(line)}") == report.opening(records)
+  expect count == 3 and lines[..2].map(line => "{words_in(line)}") == report.opening(records)
+
+  sample = season.blanked()
+  total = Set.of(sample.transfers()).size
+  expect words_in(lines[2])
+    == "Showing {sample.complaint_lots().size} of 10 lots and "
+      + "{sample.complaint_transfers().size} of {total} transfer{if total == 1 { "" } else { "s" }}."
 
   var bottom = 40
   for line in lines[..count] {
@@ -393,4 +402,82 @@ test "a complaint's line is below the summary, on the page and clear of the rest
   }
 
   for line in lines.filter(line => line.starts_with("<rect")) { expect number(line, "y") > bottom }
+}
+
+test "a complaint's picture has just its lots, and a cell for each transfer between them" (
+  season: Season,
+) {
+  sample = season.blanked()
+  seen = look_at(draw(season.mill()))
+  own = seen.labels.filter(label => not label.is_reference).map(label => number_of(label))
+  expect own.sorted() == sample.complaint_lots()
+
+  stages = sample.complaint_stages()
+  var shown = List<(Int, Int)>()
+  for cell in seen.cells {
+    (source, target) = seen.ends_of(cell)
+    (from, to) = (number_of(source), number_of(target))
+    shown.push((from, to))
+    expect cell.classes[1] == route_class(sample, from, to)
+    expect source.is_reference
+      == (stages.find(sample.stage_of(from)).map(step => step + 1)
+        != stages.find(sample.stage_of(to)))
+  }
+
+  expect shown.sorted() == sample.complaint_transfers()
+}
+
+test "a complaint's picture has every route into its lots, and every lot to hold" (season: Season) {
+  sample = season.blanked()
+  picture = draw(season.mill())
+  for (from, to) in sample.transfers() {
+    if sample.complaints_at(to) > 0 { expect picture.count(">L{from} went into L{to}<") == 1 }
+  }
+
+  labels = look_at(picture).labels
+  for row in sample.held() { expect labels.any(label => number_of(label) == row.lot) }
+}
+
+// The words of each text with this class, and the classes of the shape before it.
+fn texts_of(picture: Str, class: Str) -> List<(Text, Text)> {
+  lines = picture.lines()
+  var texts = List<(Text, Text)>()
+  for at, line in lines {
+    if line.starts_with("<text class='{class}") {
+      texts.push((words_in(line), attribute(lines[at - 1], "class")))
+    }
+  }
+
+  texts
+}
+
+// The panel's lines, without their places on the page.
+fn panel_of(picture: Str) -> List<Text> {
+  (_, some(panel)) = picture.cut_text("<rect class='panel'") else panic("there's a panel")
+  panel.lines().filter(line => line.starts_with("<text")).map(line => "{words_in(line)}")
+}
+
+test "a complaint's stages, names and panel read as in the whole mill's picture" (season: Season) {
+  sample = season.blanked()
+  (part, whole) = (draw(season.mill()), draw(sample.mill()))
+  expect texts_of(part, "stage-name")
+    == texts_of(whole, "stage-name").filter(tab => sample.complaint_stages().has(tab.0))
+  expect Set.of(texts_of(whole, "name")).has_all(Set.of(texts_of(part, "name")))
+  expect panel_of(part) == panel_of(whole)
+}
+
+test "a complaint's lanes are tinted as in the whole mill's picture" (season: Season) {
+  expect_tints(season.blanked(), draw(season.mill()))
+}
+
+test "a near miss's good descendants are counted though they aren't shown" {
+  records = Mill {
+    ..mill_of("A:bale F1:yarn:faulty F2:yarn:faulty G:cone:good", "A>F1 A>G"),
+    complaint: mill.Complaint { name: "neps", set_aside: 0 },
+  }
+
+  picture = draw(records)
+  expect picture.contains(">Showing 3 of 4 lots and 1 of 2 transfers.<")
+  expect picture.contains(">A    bale        1 of 2                 1<")
+  expect not picture.contains(">G ✓<") and not picture.contains(">cone<")
 }

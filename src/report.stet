@@ -24,6 +24,14 @@ fn summary(records: Mill) -> Text {
   "{lots} in {stages}, and {transfers}. Marked: {faulty} faulty, {good} good."
 }
 
+// Says how much of the mill is in a picture of one part.
+pub fn showing(part: Mill, whole: Mill) -> Text {
+  lots = whole.lots.size.with_noun("lot", "lots")
+  transfers = whole.transfer_count().with_noun("transfer", "transfers")
+  shown_transfers = part.transfer_count().with_commas()
+  "Showing {part.lots.size.with_commas()} of {lots} and {shown_transfers} of {transfers}."
+}
+
 pub fn verdict(records: Mill, found: [Finding]) -> Verdict {
   proved require tracing.are_findings(found, records.lots)
 
