@@ -40,7 +40,7 @@ list_suspects() {
 }
 
 expect_line() {
-  grep -q -- "$1" suspects.txt || { echo "expected a line that matches $1"; exit 1; }
+  grep -q -- "$1" "${2:-suspects.txt}" || { echo "expected a line that matches $1"; exit 1; }
 }
 
 # The first faulty yarn comes from blend 10,000. So the suspects are the blends up to that one, their
@@ -48,6 +48,13 @@ expect_line() {
 list_suspects faulty good yarns_last
 expect_line '^140,050 common suspects'
 expect_line '^B0 *bale *2 of 2 *149,998$'
+
+# The waste carries the suspects on to the last blend. So every blend and sliver is held, with the
+# 120,048 suspect bales. The last 12 of those also went into blend 10,003, so they're the nearest.
+sed '1s/$/,complaint/; 1!s/$/,/; s/faulty,$/faulty,neps/' lots.csv > season.csv
+"$PROGRAM" hold season.csv transfers.csv --complaint neps > hold.txt
+expect_line '^200,048 lots to hold.$' hold.txt
+expect_line '^S59999 *sliver *B120036 (74,998 good) *19,994$' hold.txt
 
 # Only the first blend, its 48 bales and its waste sliver lead to every yarn.
 list_suspects good faulty by_date

@@ -38,3 +38,21 @@ expect_count 12 '^B120[34][0-9] *bale *2 of 2 *28$' suspects.txt
 "$PROGRAM" draw lots.csv transfers.csv -o mill.svg
 expect_count $(($(wc -l < transfers.csv) - 1)) "^<rect class='cell" mill.svg
 expect_count 15000 "^<rect class='cell [a-z]* reference" mill.svg
+
+# Those two yarns get the complaint neps, and three others get another. One of them is among the 30.
+awk -F, -v OFS=, '{
+  complaint = NR == 1 ? "complaint" : $3 == "faulty" ? "neps" : ""
+  if ($1 == "Y100" || $1 == "Y7501" || $1 == "Y14000") { $3 = "faulty"; complaint = "shade" }
+  print $0, complaint
+}' lots.csv > season.csv
+
+# The 12 bales are held with their 4 blends, their 12 slivers and the yarn that was set aside.
+"$PROGRAM" hold season.csv transfers.csv --complaint neps > hold.txt
+expect_count 1 '^Complaint: neps. Set aside: 3 other faulty lots.$' hold.txt
+expect_count 1 '^29 lots to hold.$' hold.txt
+expect_count 1 '^Y7501 *yarn *B12036 (27 good) *2$' hold.txt
+
+# The picture has those four blends, with their 84 bales, 12 slivers and 30 yarns.
+"$PROGRAM" draw season.csv transfers.csv --complaint neps -o neps.svg
+expect_count 1 '>Showing 130 of 47,036 lots and 324 of 162,000 transfers.<' neps.svg
+expect_count 324 "^<rect class='cell" neps.svg
