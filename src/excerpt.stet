@@ -10,6 +10,8 @@ pub data Excerpt { part: Mill, lot_origins: List<Size>, stage_origins: List<Size
 // The whole mill, unless a complaint is being followed. Then it's the lots that lead to a faulty
 // one, and those that a faulty lot or a common suspect is or leads to.
 pub fn to_show(records: Mill, found: [Finding]) -> Excerpt {
+  proved require tracing.are_findings(found, records.lots)
+
   if records.complaint is none {
     stage_origins = List<Size>.filled_by(records.stages.size, stage => stage)
     return Excerpt { part: records, lot_origins: records.indexes(), stage_origins }

@@ -1,11 +1,35 @@
 // Follows faulty and suspect material forward, to the lots that mustn't ship.
-import ./mill { Mill }
+import ./mill { Lot, Mill }
 import ./tracing { Finding }
 
 // A faulty lot or a common suspect, and how many transfers it's away from the lot that it taints.
 pub data Reason { lot: Size, steps: Size }
 
 pub data Held { lot: Size, reason: Reason }
+
+spec fn is_cause(lots: [Lot], lot: Int) -> Bool {
+  0 <= lot < lots.size and (lots[lot].mark == :faulty or tracing.is_common_source(lots, lot))
+}
+
+// Whether a faulty lot or a common suspect is this lot, or leads to it.
+pub spec fn is_at_risk(lots: [Lot], lot: Int) -> Bool {
+  any from in 0..lots.size { is_cause(lots, from) and tracing.leads_to(lots, from, lot) }
+}
+
+proof fn risk_is_passed_on(records: Mill, lot: Size) {
+  require lot < records.lots.size
+
+  spec lots = records.lots
+  claim is_at_risk(lots, lot)
+    == (is_cause(lots, lot) or any source in lots[lot].sources { is_at_risk(lots, source) })
+
+  prove every from in 0..lots.size {
+    tracing.leads_to(lots, from, lot)
+      == (from == lot or any source in lots[lot].sources { tracing.leads_to(lots, from, source) })
+  } by {
+    tracing.route_ends_at_a_source(records, from, lot)
+  }
+}
 
 // The lower this is, the surer a reason is. A faulty lot is surer than any suspect.
 fn doubt(records: Mill, found: [Finding], lot: Size) -> Int {
@@ -20,11 +44,24 @@ fn is_stronger(records: Mill, found: [Finding], a: Reason, b: Reason) -> Bool {
 // For each lot, whatever its mark, the strongest reason that is or leads to it. One more step
 // doesn't change which of two reasons is stronger, so a lot only has to pass on its strongest.
 pub fn reasons(records: Mill, found: [Finding]) -> List<Reason?> {
+  proved require tracing.are_findings(found, records.lots)
+
+  spec lots = records.lots
+  claim result.size == lots.size
+  claim every lot, reason in result { (reason is not none) == is_at_risk(lots, lot) }
+
   var strongest = List<Reason?>()
   for index, lot in records.lots {
+    invariant strongest.size == index
+    invariant every done, reason in strongest { (reason is not none) == is_at_risk(lots, done) }
+
+    proof risk_is_passed_on(records, index)
     var best: Reason? = none
     if lot.mark == :faulty or found[index].is_suspect { best = Reason { lot: index, steps: 0 } }
-    for source in lot.sources {
+    for at, source in lot.sources {
+      invariant (best is not none)
+        == (is_cause(lots, index) or any done in lot.sources[..at] { is_at_risk(lots, done) })
+
       passed = strongest[source] else continue
       offered = Reason { lot: passed.lot, steps: passed.steps + 1 }
       if best is some(kept) and not is_stronger(records, found, offered, kept) { continue }
@@ -40,12 +77,22 @@ pub fn reasons(records: Mill, found: [Finding]) -> List<Reason?> {
 // The unmarked lots that have a reason. Among equally sure ones, a later stage is nearer to
 // shipping, and comes first.
 pub fn to_hold(records: Mill, found: [Finding]) -> List<Held> {
-  var held = List<Held>()
-  for lot, strongest in reasons(records, found) {
-    if strongest is some(reason) and records.lots[lot].mark == :unmarked {
-      held.push(Held { lot, reason })
-    }
+  proved require tracing.are_findings(found, records.lots)
+
+  spec lots = records.lots
+
+  // Each unmarked lot that's at risk is listed once, and no other lot is.
+  claim result.all_distinct(row => row.lot)
+  claim every row in result { row.lot < lots.size }
+  claim every lot in 0..lots.size {
+    (any row in result { row.lot == lot })
+      == (lots[lot].mark == :unmarked and is_at_risk(lots, lot))
   }
+
+  strongest = reasons(records, found)
+  held = records.indexes()
+    .filter(lot => records.lots[lot].mark == :unmarked and strongest[lot] is not none)
+    .map(lot => Held { lot, reason: strongest[lot] else panic("the lot has a reason") })
 
   held.sorted_by(
     row => (

@@ -25,6 +25,24 @@ pub proof fn every_route_is_followed(records: Mill, route: [Size]) {
   if route.size > 1 { every_route_is_followed(records, route[1..]) }
 }
 
+// `leads_to` goes by a route's first transfer. This goes by its last, for following material
+// forward.
+pub proof fn route_ends_at_a_source(records: Mill, from: Size, to: Size) {
+  require to < records.lots.size
+  decreases records.lots.size - from
+  claim leads_to(records.lots, from, to)
+    == (from == to
+      or any source in records.lots[to].sources { leads_to(records.lots, from, source) })
+
+  prove every next in from + 1..records.lots.size {
+    leads_to(records.lots, next, to)
+      == (next == to
+        or any source in records.lots[to].sources { leads_to(records.lots, next, source) })
+  } by {
+    route_ends_at_a_source(records, next, to)
+  }
+}
+
 spec fn is_marked(lots: [Lot], index: Int, mark: Mark) -> Bool {
   lots.get(index) is some(lot) and lot.mark == mark
 }
