@@ -31,12 +31,54 @@ proof fn risk_is_passed_on(records: Mill, lot: Size) {
   }
 }
 
+// Whether a chain of just this many transfers runs from one lot to another.
+spec fn has_route(lots: [Lot], from: Int, to: Int, steps: Int) -> Bool {
+  decreases steps
+
+  if steps <= 0 { return steps == 0 and from == to }
+  lots.get(to) is some(lot)
+    and any source in lot.sources { has_route(lots, from, source, steps - 1) }
+}
+
+// Faulty lots come first, and then suspects by their good descendants.
+spec fn is_surer(lots: [Lot], a: Int, b: Int) -> Bool {
+  lots.get(b)?.mark != :faulty
+    and (lots.get(a)?.mark == :faulty
+      or tracing.good_descendants(lots, a) < tracing.good_descendants(lots, b))
+}
+
+// Whether another cause, at this many steps, would be a better reason.
+spec fn is_beaten(lots: [Lot], reason: Reason, other: Int, steps: Int) -> Bool {
+  if is_surer(lots, other, reason.lot) { return true }
+  if is_surer(lots, reason.lot, other) { return false }
+  if steps != reason.steps { return steps < reason.steps }
+  lots.get(other) is some(a) and lots.get(reason.lot) is some(b) and a.name < b.name
+}
+
+spec fn is_reason_for(lots: [Lot], reason: Reason, lot: Int) -> Bool {
+  is_cause(lots, reason.lot) and has_route(lots, reason.lot, lot, reason.steps)
+}
+
+// Whether no cause of the lot, by any route, is a better reason than `best`.
+spec fn is_unbeaten(lots: [Lot], best: Reason?, lot: Int) -> Bool {
+  every other in 0..lots.size {
+    every steps: Int {
+      if is_cause(lots, other) and has_route(lots, other, lot, steps) {
+        best is some(reason) and not is_beaten(lots, reason, other, steps)
+      }
+    }
+  }
+}
+
 // The lower this is, the surer a reason is. A faulty lot is surer than any suspect.
 fn doubt(records: Mill, found: [Finding], lot: Size) -> Int {
   if records.lots[lot].mark == :faulty { -1 } else { found[lot].good_count }
 }
 
 fn is_stronger(records: Mill, found: [Finding], a: Reason, b: Reason) -> Bool {
+  proved require tracing.are_findings(found, records.lots)
+  claim result == is_beaten(records.lots, b, a.lot, a.steps)
+
   (doubt(records, found, a.lot), a.steps, records.lots[a.lot].name[..])
     < (doubt(records, found, b.lot), b.steps, records.lots[b.lot].name[..])
 }
@@ -49,11 +91,18 @@ pub fn reasons(records: Mill, found: [Finding]) -> List<Reason?> {
   spec lots = records.lots
   claim result.size == lots.size
   claim every lot, reason in result { (reason is not none) == is_at_risk(lots, lot) }
+  claim every lot, best in result {
+    is_unbeaten(lots, best, lot) and if best is some(reason) { is_reason_for(lots, reason, lot) }
+  }
 
   var strongest = List<Reason?>()
   for index, lot in records.lots {
     invariant strongest.size == index
     invariant every done, reason in strongest { (reason is not none) == is_at_risk(lots, done) }
+    invariant every done, best in strongest {
+      is_unbeaten(lots, best, done)
+        and if best is some(reason) { is_reason_for(lots, reason, done) }
+    }
 
     proof risk_is_passed_on(records, index)
     var best: Reason? = none
@@ -61,6 +110,16 @@ pub fn reasons(records: Mill, found: [Finding]) -> List<Reason?> {
     for at, source in lot.sources {
       invariant (best is not none)
         == (is_cause(lots, index) or any done in lot.sources[..at] { is_at_risk(lots, done) })
+      invariant if best is some(reason) { is_reason_for(lots, reason, index) }
+      invariant if is_cause(lots, index) {
+        best is some(reason) and not is_beaten(lots, reason, index, 0)
+      }
+
+      invariant every done in lot.sources[..at] {
+        if strongest[done] is some(other) {
+          best is some(reason) and not is_beaten(lots, reason, other.lot, other.steps + 1)
+        }
+      }
 
       passed = strongest[source] else continue
       offered = Reason { lot: passed.lot, steps: passed.steps + 1 }
@@ -68,6 +127,7 @@ pub fn reasons(records: Mill, found: [Finding]) -> List<Reason?> {
       best = offered
     }
 
+    prove is_unbeaten(lots, best, index)
     strongest.push(best)
   }
 
@@ -87,6 +147,11 @@ pub fn to_hold(records: Mill, found: [Finding]) -> List<Held> {
   claim every lot in 0..lots.size {
     (any row in result { row.lot == lot })
       == (lots[lot].mark == :unmarked and is_at_risk(lots, lot))
+  }
+
+  // Each has the best of its reasons, with the fewest steps from that one.
+  claim every row in result {
+    is_reason_for(lots, row.reason, row.lot) and is_unbeaten(lots, row.reason, row.lot)
   }
 
   strongest = reasons(records, found)

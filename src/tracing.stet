@@ -62,6 +62,7 @@ spec fn is_marked_descendant(lots: [Lot], from: Int, mark: Mark, to: Int) -> Boo
 // not the routes to them.
 spec fn descendant_count(lots: [Lot], from: Int, mark: Mark, end: Int) -> Int {
   decreases end
+  claim result >= 0
 
   if end <= 0 { return 0 }
   last = end - 1
