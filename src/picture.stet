@@ -28,11 +28,15 @@ type Subject {
 }
   claim tracing.are_findings(@found, @records.lots)
   claim highlights.blames_suspects(@highlights, @records.lots)
+  claim excerpt.is_excerpt_of(@shown, @records)
 
 // Grids and bands number the lots that are shown. This gives such a lot's index in the whole mill.
 fn Subject.origin(self, lot: Size) -> Size { @shown.lot_origins[lot] }
 
 pub fn draw(records: Mill) -> Text {
+  claim draw_subject.calls.size == 1
+  claim before draw_subject(subject) { subject.records == records }
+
   found = tracing.findings(records)
   shown = excerpt.to_show(records, found)
   draw_subject(Subject { records, found, highlights: highlights.of_lots(records, found), shown })
