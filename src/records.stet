@@ -176,6 +176,12 @@ pub fn read(
 
 // How a lot counts while the `chosen` complaint is followed, given its own mark and complaint.
 fn mark_under(chosen: Str, recorded: Mark, complaint: Str) -> Mark {
+  spec has_name = complaint.lower_ascii() == chosen.lower_ascii()
+  claim fails == (has_name and recorded != :faulty)
+  claim if succeeds {
+    (result == :faulty) == has_name and (result == :good) == (recorded == :good)
+  }
+
   is_chosen = complaint.equals_no_case_ascii(chosen)
   if is_chosen and recorded != :faulty { fail Problem.not_faulty(complaint) }
   if recorded == :faulty and not is_chosen { :unmarked } else { recorded }
