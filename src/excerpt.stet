@@ -46,7 +46,6 @@ pub proof fn routes_are_whole(shown: Excerpt, records: Mill, route: [Size], step
     }
   }
 
-  tracing.every_route_is_followed(records, route[step..])
   tracing.every_route_is_followed(records, route[step + 1..])
   prove tracing.is_involved(records.lots, route[step]) and shown.lot_origins.has(route[step])
   prove tracing.is_involved(records.lots, route[step + 1])

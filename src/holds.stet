@@ -108,8 +108,6 @@ pub fn reasons(records: Mill, found: [Finding]) -> List<Reason?> {
     var best: Reason? = none
     if lot.mark == :faulty or found[index].is_suspect { best = Reason { lot: index, steps: 0 } }
     for at, source in lot.sources {
-      invariant (best is not none)
-        == (is_cause(lots, index) or any done in lot.sources[..at] { is_at_risk(lots, done) })
       invariant if best is some(reason) { is_reason_for(lots, reason, index) }
       invariant if is_cause(lots, index) {
         best is some(reason) and not is_beaten(lots, reason, index, 0)

@@ -188,14 +188,6 @@ proof fn count_is_full(lots: [Lot], from: Int, end: Int) {
   if end > 0 { count_is_full(lots, from, end - 1) }
 }
 
-proof fn count_is_positive(lots: [Lot], from: Int, mark: Mark, end: Int) {
-  decreases end
-  claim (descendant_count(lots, from, mark, end) > 0)
-    == any to in 0..end { is_marked_descendant(lots, from, mark, to) }
-
-  if end > 0 { count_is_positive(lots, from, mark, end - 1) }
-}
-
 // Whether a lot is faulty, or leads to one that is.
 pub spec fn is_involved(lots: [Lot], from: Int) -> Bool {
   any to in 0..lots.size { lots[to].mark == :faulty and leads_to(lots, from, to) }
@@ -204,8 +196,6 @@ pub spec fn is_involved(lots: [Lot], from: Int) -> Bool {
 pub proof fn involvement_is_counted(lots: [Lot], found: [Finding], lot: Size) {
   require are_findings(found, lots), lot < lots.size
   claim is_involved(lots, lot) == (found[lot].faulty_count > 0 or lots[lot].mark == :faulty)
-
-  count_is_positive(lots, lot, :faulty, lots.size)
 }
 
 // What's known of one lot. The counts are of its descendants.
