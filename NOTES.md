@@ -10,10 +10,6 @@
 - **What if the same transfer is recorded twice,** as for two deliveries? Both rows share one cell.
 - **What if material goes back a stage, or stays in its stage,** as reused waste and rework do? It
   gets a reference cell, like material that skipped a stage.
-- **Should two stages whose names only look alike be refused, as two lots are?** They're two stages.
-  The picture gets an extra step, and the same lots are suspects.
-- **Is a run of spaces inside a name one space?** It isn't, so `B 1` with one space and with two are
-  two lots, though a browser draws them alike.
 - **Are two complaints whose names only look alike one complaint?** They aren't, since only the case
   of A to Z is ignored. The other one's lots are set aside, and counted as that.
 - **Should `hold` list a faulty lot that was set aside?** It counts as unmarked, so it's listed just
@@ -54,6 +50,10 @@
 - These are refused: no lots, a lot that's listed twice, a blank name, a name with a control
   character, an unknown result, a transfer that names an unlisted lot, a row that isn't as wide as
   the header, a needed column that's missing or repeated, and a loop of transfers.
+- Two stages whose names only look alike are two stages. The picture gets an extra step, and the
+  same lots are suspects.
+- A run of spaces inside a name isn't one space, so `B 1` with one space and with two are two lots,
+  though a browser draws them alike.
 - A tab or a mark of text direction, such as U+200E, is a control character. A name that has one is
   refused for that, whether or not it looks like another lot's.
 - A quote that would swallow a row is refused as that, on the line where its cell opens, even in the
@@ -76,5 +76,5 @@
   then the first by name. A faulty reason's good descendants don't count, there or in the rows' order.
 - If there's no common suspect, `hold` says that others may be at risk. If nothing is faulty, it
   prints what `suspects` does.
-- A complaint's picture keeps the whole mill's order of stages, and reorders the lots that it shows
-  by the transfers that it shows.
+- A complaint's picture keeps the whole mill's order and colors of stages, and reorders the lots
+  that it shows by the transfers that it shows.

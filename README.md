@@ -2,17 +2,20 @@
 
 Draws a spinning mill's lots as a staircase of linked grids, so that a yarn complaint can be followed
 back to its bales with no crossing lines. It highlights the sources that are common to all of the
-complaints, and counts the good lots that each of them also went into.
+complaints, and counts the good lots that each of them also went into. It can follow one complaint
+by itself, and list the lots that mustn't ship.
 
 ## Running it
 
     stet build
     tmp/main draw examples/lots.csv examples/transfers.csv -o tmp/mill.svg
     tmp/main suspects examples/lots.csv examples/transfers.csv
+    tmp/main hold examples/lots.csv examples/transfers.csv
 
-`draw` makes the picture, which opens in a browser, and `suspects` lists the suspects as text. Both
-print unless `-o` names a file. The exit code is 1 for a mistake in the records, 2 for a wrong
-option or a file that can't be read, and 3 if the output couldn't be written.
+`draw` makes the picture, which opens in a browser. `suspects` lists the suspects as text, and `hold`
+lists the lots to hold. Each prints unless `-o` names a file. The exit code is 1 for a mistake in the
+records, 2 for a wrong option, a complaint that no lot has or a file that can't be read, and 3 if
+the output couldn't be written.
 
 ## The records
 
@@ -50,6 +53,37 @@ letters from two alphabets still make two lots. A transfer has to give a name ex
 - A common suspect leads to every faulty lot. Those with the fewest good descendants are red, and
   the others are amber, as are their routes to the complaints.
 
+## The lots to hold
+
+`hold` lists each unmarked lot that's a common suspect, or that a common suspect or a faulty lot leads
+to by any route, even through a good lot. Near misses don't count.
+
+    lot  stage  because of   steps
+    C1   cone   Y1 (faulty)      1
+    Y3   yarn   B1 (0 good)      1
+    B1   bale   B1 (0 good)      0
+
+The reason is a faulty lot if possible, and else the suspect with the fewest good descendants. The
+steps are the fewest transfers from it. Rows with a faulty reason come first, and the rest go by their
+reason's good descendants, fewest first. Ties go by latest stage, then fewest steps, then name.
+
+## Following one complaint
+
+Every command takes `--complaint NAME`. The lots file then needs a column `complaint`, with one name
+or a blank in each cell. The lots with that name, whatever the case of A to Z, have to be marked
+faulty. Other faulty lots are set aside and count as unmarked, and a line below the summary counts
+them.
+
+The picture then shows just the complaint's lots, those that lead to one of them, and those that one
+of them or a common suspect leads to, with the transfers between those. So every lot to hold is there.
+The summary, the panel and the counts of good descendants are still those of the whole mill.
+
+There are two limits:
+
+- A lot belongs to one complaint. A cell that says `neps, shade` is one name, and matches neither.
+- Reused waste makes the list and the picture long. If each blend's waste goes into the next, a
+  suspect leads to every later lot, and every earlier bale leads to the complaint.
+
 ## What's proved, and what's only tested
 
 Proved, for any records and any order of the lots, if the program finishes:
@@ -59,8 +93,14 @@ Proved, for any records and any order of the lots, if the program finishes:
   earlier one, or the transfer names an unlisted lot. No two lots' names are the same or look alike,
   but which names look alike is only tested. Applying `--stages`, sorting the lots and merging
   repeated transfers lose no lot or transfer, add none, and leave each lot its name, stage and mark.
-- **The grids** (src/layout.stet). Each transfer is exactly one cell, which is at its two lots, and
-  there are no other cells. A lot has the same position in both grids that share it.
+- **The complaint** (src/records.stet). Given a row's result and complaint, its lot counts as faulty
+  just if it has the chosen name, and no good mark changes. It's refused just if it has the name
+  and isn't marked faulty.
+- **What's shown** (src/excerpt.stet). Without `--complaint`, it's the whole mill. With it, it's just
+  the lots described above, each once and with its name and mark, and just the transfers between
+  them. That includes each transfer of every route into the complaint's lots.
+- **The grids** (src/layout.stet). Each transfer that's shown is exactly one cell, which is at its two
+  lots, and there are no other cells. A lot has the same position in both grids that share it.
 - **The page** (src/geometry.stet, src/picture.stet). Two positions get lanes that don't overlap. No
   grid covers another, no cell covers another, and no name's box covers a grid or another name's.
   Each cell gets one shape, in a box that's in line with the names of its two lots and with no other
@@ -71,9 +111,13 @@ Proved, for any records and any order of the lots, if the program finishes:
 - **The verdict** (src/report.stet). It lists each suspect once and no other lot, by fewest good
   descendants, then latest stage, then name, and its headline counts them. If there's none, the
   headline says so, and it lists just the near misses. This stops before the table is written.
+- **The lots to hold** (src/holds.stet). Each unmarked lot that a common suspect or a faulty lot is or
+  leads to is listed once, and no other lot is. Its reason is the best one, with ties going to fewest
+  steps and then name, and no route from that reason is shorter than its steps. This stops before the
+  table is written.
 - **The highlighted names** (src/highlights.stet, src/picture.stet). Just the suspects' names get the
   class for red or amber, and just those with the fewest good descendants get red. A suspect's name
-  is followed by its count of good descendants.
+  is followed by its count of good descendants in the whole mill.
 - **Saving** (src/main.stet). Nothing is drawn or listed for records that were refused. A file is only
   saved after the system has said that it's neither of the two that were read. That doesn't cover a
   shell's `>`, records that are piped in, or another program that moves the files meanwhile.
@@ -83,6 +127,9 @@ Only tested, mostly by comparing generated mills with a slow model:
 - Splitting the CSV files into rows and cells, passing each row on, the other refusals, their
   messages and lines, and the order of the stages. That includes that a quote never swallows a row
   without a refusal, and that spaces around a cell never change the answer.
+- That choosing a complaint gives the same suspects and counts as blanking the other faulty marks,
+  the numbers in the lines below the summary, and which stages a complaint's picture has.
+- The order of the lots to hold, and the warning that there's no common suspect.
 - That records with no loop aren't refused as having one, and that a loop that's named is real.
 - Writing the SVG and the report's text, that each name is drawn, and that right-to-left names stay
   in their places. The tests read the SVG back, by what each cell lines up with.
@@ -96,3 +143,4 @@ Checked on every run: no lot is recorded as going into itself, by any route.
 
 Drawing 47,000 lots takes about half a second. The time grows with the lots times the marked lots, so
 listing the suspects for 470,000 lots, of which 150,000 are marked, takes from 2 to 12 seconds.
+Listing the lots to hold takes about as long.
