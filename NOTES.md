@@ -10,12 +10,10 @@
 - **What if the same transfer is recorded twice,** as for two deliveries? Both rows share one cell.
 - **What if material goes back a stage, or stays in its stage,** as reused waste and rework do? It
   gets a reference cell, like material that skipped a stage.
-- **Are two complaints whose names only look alike one complaint?** They aren't, since only the case
-  of A to Z is ignored. The other one's lots are set aside, and counted as that.
-- **Should `hold` list a faulty lot that was set aside?** It counts as unmarked, so it's listed just
-  if this complaint's material reached it, and its row doesn't say that it's faulty.
-- **Is a transfer a reference if the stages that it skipped aren't in a complaint's picture?** It
-  isn't, as for a stage with no lots. Its two stages are neighbors there, so its cell is square.
+- **What if two lots have one tag, or a tag is another lot's name?** A transfer that gave it could
+  mean either. So with `--tags` the lots file is refused, at the later lot's line, even if no transfer
+  gives it. The same goes for those that only look alike. A tag that's reused, as a pallet's might be,
+  has to be blanked on all but one lot.
 
 ## Rules that must always hold
 1. Each transfer that I recorded between two lots in the picture is exactly one cell, and no cell
@@ -35,6 +33,9 @@
 11. Every unmarked lot that a common suspect or a faulty lot leads to is on the hold list, once.
 12. A complaint's picture has every route into its lots, whole.
 13. Choosing a complaint gives the same suspects and counts as blanking the other faulty marks.
+14. Records that give tags get the same lists and the same picture as they would with our names
+    written out.
+15. No name or tag that's accepted could mean two lots.
 
 ## Other rules
 - Any lot may be marked, in any stage. A lot that's marked good can still be a suspect, and isn't
@@ -48,8 +49,8 @@
 - Empty rows are skipped, whatever their width, and the first other row is the header. Case matters
   in the names of lots and stages, but not in headers or results.
 - These are refused: no lots, a lot that's listed twice, a blank name, a name with a control
-  character, an unknown result, a transfer that names an unlisted lot, a row that isn't as wide as
-  the header, a needed column that's missing or repeated, and a loop of transfers.
+  character, an unknown result, a transfer that gives an unlisted name or tag, a row that isn't as
+  wide as the header, a needed column that's missing or repeated, and a loop of transfers.
 - Two stages whose names only look alike are two stages. The picture gets an extra step, and the
   same lots are suspects.
 - A run of spaces inside a name isn't one space, so `B 1` with one space and with two are two lots,
@@ -78,3 +79,11 @@
   prints what `suspects` does.
 - A complaint's picture keeps the whole mill's order and colors of stages, and reorders the lots
   that it shows by the transfers that it shows.
+- Two complaints whose names only look alike are two. The other one's lots are set aside.
+- A faulty lot that was set aside is held only if this complaint's material reached it, and its row
+  doesn't say that it's faulty.
+- In a complaint's picture, a transfer's cell is square if the stages that it skipped aren't drawn.
+- With `--tags`, the column `tag` is a needed one, so a control character in any of its cells is
+  refused. A lot's tag may be its own name.
+- A transfer that's recorded once by name and once by tag is one transfer, and one from a lot's name
+  to its own tag is a loop.
