@@ -78,8 +78,11 @@ The picture then shows just the complaint's lots, those that lead to one of them
 of them or a common suspect leads to, with the transfers between those. So every lot to hold is there.
 The summary, the panel and the counts of good descendants are still those of the whole mill.
 
-There are two limits:
+There are three limits:
 
+- **One complaint's list isn't all that mustn't ship.** A faulty lot that was set aside is held only
+  if this complaint's material reached it, and so are the lots that it went into. Check your own
+  faulty marks, and run `hold` for each of the other complaints too.
 - A lot belongs to one complaint. A cell that says `neps, shade` is one name, and matches neither.
 - Reused waste makes the list and the picture long. If each blend's waste goes into the next, a
   suspect leads to every later lot, and every earlier bale leads to the complaint.
