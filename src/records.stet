@@ -15,6 +15,8 @@ pub type Problem =
   | unprintable(Text)
   | repeated_lot(Text)
   | look_alike_lot(Text)
+  | taken_tag(label: Text, owner: Text)
+  | tag_is_name(Text)
   | unknown_result(Text)
   | unknown_stage(Text)
   | unknown_lot(Text)
@@ -36,6 +38,8 @@ pub fn Problem.message(self) -> Text {
     :unprintable(column) => "\"{column}\" has a line break or another control character in it"
     :repeated_lot(name) => "the lot \"{name}\" is listed twice"
     :look_alike_lot(name) => "the lot \"{name}\" is listed twice, under names that only look alike"
+    :taken_tag(label, owner) => "\"{label}\" is, or looks like, the tag of the lot \"{owner}\""
+    :tag_is_name(tag) => "the tag \"{tag}\" is, or looks like, another lot's name"
     :unknown_result(word) => "a result is good, faulty or blank, and not \"{word}\""
     :unknown_stage(name) => "\"{name}\" isn't one of the stages that were given"
     :unknown_lot(name) => "\"{name}\" isn't in the list of lots"
@@ -45,11 +49,14 @@ pub fn Problem.message(self) -> Text {
 }
 
 // The rows that have been accepted so far. A lot's index is its position in `names` and in
-// `appearances`, and its stage is a position in `stages`.
+// `appearances`, and its stage is a position in `stages`. `tags` and `tag_appearances` give the
+// index of each lot that has a tag. A label is a name or a tag.
 type Ledger {
   stages: Set<Text> = Set(),
   names: Set<Text> = Set(),
   appearances: Set<Text> = Set(),
+  tags: Map<Text, Size> = Map(),
+  tag_appearances: Map<Text, Size> = Map(),
   lots: List<Lot> = [],
 }
   claim @names.size == @lots.size and @lots.all_distinct(lot => lot.name)
@@ -60,8 +67,9 @@ type Ledger {
       and lot.stage < @stages.size
   }
 
-// Adds the lot just as it's given, unless its name is taken or looks like one that is.
-fn Ledger.add_lot(edit self, name: Str, stage_name: Str, mark: Mark) {
+// Adds the lot just as it's given, unless its name or its tag is an earlier lot's label, or looks
+// like one.
+fn Ledger.add_lot(edit self, name: Str, stage_name: Str, mark: Mark, tag: Str?) {
   claim fails == any lot in old @lots { appearance(lot.name) == appearance(name) }
   claim if succeeds {
     @lots.last() is some(lot)
@@ -76,14 +84,37 @@ fn Ledger.add_lot(edit self, name: Str, stage_name: Str, mark: Mark) {
   claim (old @stages).items().is_prefix_of(@stages.items())
 
   if @names.has(name) { fail Problem.repeated_lot(name) }
+  @check_no_tag_like(name)
+  if tag is some(label) {
+    @check_no_tag_like(label)
+    if @appearances.has(appearance(label)) { fail Problem.tag_is_name(label) }
+  }
+
   if not @appearances.add(appearance(name)) { fail Problem.look_alike_lot(name) }
+  if tag is some(label) {
+    @tags[label] = @lots.size
+    @tag_appearances[appearance(label)] = @lots.size
+  }
+
   @names.add(name)
   @stages.add(stage_name)
   stage = @stages.position(stage_name) else panic("the stage was just added")
   @lots.push(Lot { name, stage, mark })
 }
 
-// Adds a source to the lot called `to` and changes nothing else, unless a name isn't listed.
+fn Ledger.check_no_tag_like(self, label: Str) {
+  // Most records have no tags, and an appearance takes time to work out.
+  if @tags.is_empty() { return }
+  if @tag_appearances.get(appearance(label)) is some(owner) {
+    fail Problem.taken_tag(label, @lots[owner].name)
+  }
+}
+
+fn Ledger.index_of(self, label: Str) -> Int {
+  @names.position(label) else @tags.get(label) else fail Problem.unknown_lot(label)
+}
+
+// Adds a source to the lot called `to` and changes nothing else, unless a label isn't listed.
 fn Ledger.add_transfer(edit self, from: Str, to: Str) {
   claim succeeds == (@lots.any(lot => lot.name == from) and @lots.any(lot => lot.name == to))
   claim identical(@stages, old @stages) and @lots.size == old @lots.size
@@ -99,8 +130,8 @@ fn Ledger.add_transfer(edit self, from: Str, to: Str) {
       }
   }
 
-  source = @names.position(from) else fail Problem.unknown_lot(from)
-  target = @names.position(to) else fail Problem.unknown_lot(to)
+  source = @index_of(from)
+  target = @index_of(to)
   @lots[target].sources.push(source)
 }
 
@@ -123,12 +154,14 @@ fn Ledger.order_stages(edit self, stage_order: [Text]) {
 }
 
 // If `stage_order` is empty, the stages come in the order that they're first listed. If a
-// `complaint` is chosen, only its lots stay faulty.
+// `complaint` is chosen, only its lots stay faulty. If `has_tags`, a transfer may give a lot's tag
+// in place of its name. The mill keeps no tags, so none can be shown.
 pub fn read(
   lots_csv: Str,
   transfers_csv: Str,
   stage_order: [Text] = [],
   complaint: Str? = none,
+  has_tags: Bool = false,
 ) -> Mill {
   // A name in the picture or the report can only mean one lot.
   claim if succeeds { result.lots.all_distinct(lot => lot.name) }
@@ -136,6 +169,7 @@ pub fn read(
 
   var columns: List<Str> = ["lot", "stage", "result"]
   if complaint is not none { columns.push("complaint") }
+  if has_tags { columns.push("tag") }
 
   var ledger = Ledger {}, set_aside = 0
   last_line = each_row(:lots, lots_csv, columns, row => {
@@ -153,7 +187,8 @@ pub fn read(
     }
 
     if mark != recorded { set_aside += 1 }
-    ledger.add_lot(name, stage_name, mark)
+    tag = if has_tags { tag_in(row) } else { none }
+    ledger.add_lot(name, stage_name, mark, tag)
   })
 
   if ledger.lots.is_empty() {
@@ -271,6 +306,11 @@ fn name_in(row: Row, column: Str) -> Text {
   name = cell_in(row, column)
   if name.is_empty() { fail Problem.blank(column) }
   name
+}
+
+fn tag_in(row: Row) -> Text? {
+  tag = cell_in(row, "tag")
+  if tag.is_empty() { none } else { tag }
 }
 
 fn mark_in(row: Row) -> Mark {
