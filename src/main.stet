@@ -35,6 +35,7 @@ data Options {
   out: cli.File?,  // save to this file, and print nothing
   stages: StageList?,  // the stages in order, as in bale,blend,yarn (default: as first listed)
   complaint: ComplaintName?,  // follow just the lots with this name in the column complaint
+  tags: Bool,  // let a transfer give a lot's tag, from the column tag, in place of its name
 }
 
 Options is cli.Cli {
@@ -83,7 +84,7 @@ fn load(options: Options) -> Mill {
   transfers_csv = read_input(options.transfers)
   stage_order = options.stages.map(list => stage_names(list)) else []
   complaint = options.complaint.map(name => "{unicode.trim(name)}")
-  records.read(lots_csv, transfers_csv, stage_order, complaint) catch e {
+  records.read(lots_csv, transfers_csv, stage_order, complaint, options.tags) catch e {
     message = match e {
       BadRecord(bad) => {
         file = match bad.file {
