@@ -56,3 +56,17 @@ expect_count 1 '^Y7501 *yarn *B12036 (27 good) *2$' hold.txt
 "$PROGRAM" draw season.csv transfers.csv --complaint neps -o neps.svg
 expect_count 1 '>Showing 130 of 47,036 lots and 324 of 162,000 transfers.<' neps.svg
 expect_count 324 "^<rect class='cell" neps.svg
+
+# Every bale gets a tag, which the scanner records in place of its name.
+tag_of='function tag_of(lot) { return lot ~ /^B/ ? sprintf("0412-%05d", 99999 - substr(lot, 2)) : "" }'
+awk -F, -v OFS=, "$tag_of"'{ print $0, NR == 1 ? "tag" : tag_of($1) }' season.csv > tagged.csv
+awk -F, -v OFS=, "$tag_of"'/^B/ { $1 = tag_of($1) } { print }' transfers.csv > scanned.csv
+expect_count 96000 '^0412-' scanned.csv
+
+"$PROGRAM" hold tagged.csv scanned.csv --tags --complaint neps | cmp - hold.txt
+"$PROGRAM" draw tagged.csv scanned.csv --tags --complaint neps | cmp - neps.svg
+for command in suspects draw; do
+  "$PROGRAM" $command season.csv transfers.csv -o by_name
+  "$PROGRAM" $command tagged.csv scanned.csv --tags -o by_tag
+  cmp by_name by_tag
+done
