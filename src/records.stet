@@ -66,11 +66,38 @@ type Ledger {
       and appearance(lot.name) == @appearances.key_at(index)
       and lot.stage < @stages.size
   }
+  claim every tag, owner in @tags {
+    owner < @lots.size and @tag_appearances.get(appearance(tag)) == owner
+  }
+  claim every seen, _ in @tag_appearances {
+    any tag, _ in @tags { appearance(tag) == seen }
+  }
+
+  // No label could mean two lots, even to a reader.
+  claim every tag, owner in @tags {
+    (every index, lot in @lots { index == owner or appearance(lot.name) != appearance(tag) })
+      and every other, index in @tags { index == owner or appearance(other) != appearance(tag) }
+  }
+
+spec fn Ledger.is_called(self, index: Int, label: Str) -> Bool {
+  @lots.get(index) is some(lot) and (lot.name == label or @tags.get(label) == index)
+}
+
+spec fn Ledger.is_listed(self, label: Str) -> Bool {
+  any index in 0..@lots.size { @is_called(index, label) }
+}
+
+spec fn Ledger.has_label_like(self, label: Str) -> Bool {
+  (any lot in @lots { appearance(lot.name) == appearance(label) })
+    or any tag, _ in @tags { appearance(tag) == appearance(label) }
+}
 
 // Adds the lot just as it's given, unless its name or its tag is an earlier lot's label, or looks
 // like one.
 fn Ledger.add_lot(edit self, name: Str, stage_name: Str, mark: Mark, tag: Str?) {
-  claim fails == any lot in old @lots { appearance(lot.name) == appearance(name) }
+  claim fails
+    == ((old self).has_label_like(name)
+      or (tag is some(label) and (old self).has_label_like(label)))
   claim if succeeds {
     @lots.last() is some(lot)
       and @lots == old @lots + [lot]
@@ -78,6 +105,15 @@ fn Ledger.add_lot(edit self, name: Str, stage_name: Str, mark: Mark, tag: Str?) 
       and @stages.key_at(lot.stage) == stage_name
       and lot.mark == mark
       and lot.sources.is_empty()
+  }
+
+  // The tag means this lot, and no other tag is added, lost or moved.
+  claim every label: Text {
+    if succeeds and tag == label {
+      @tags.get(label) == old @lots.size
+    } else {
+      @tags.get(label) == (old @tags).get(label)
+    }
   }
 
   // The earlier lots' stages keep their meaning.
@@ -111,19 +147,23 @@ fn Ledger.check_no_tag_like(self, label: Str) {
 }
 
 fn Ledger.index_of(self, label: Str) -> Int {
+  // Any of a lot's labels finds that lot, so its tag does just what its name does.
+  claim every index in 0..@lots.size { @is_called(index, label) == (succeeds and result == index) }
+
   @names.position(label) else @tags.get(label) else fail Problem.unknown_lot(label)
 }
 
 // Adds a source to the lot called `to` and changes nothing else, unless a label isn't listed.
 fn Ledger.add_transfer(edit self, from: Str, to: Str) {
-  claim succeeds == (@lots.any(lot => lot.name == from) and @lots.any(lot => lot.name == to))
-  claim identical(@stages, old @stages) and @lots.size == old @lots.size
+  claim succeeds == (@is_listed(from) and @is_listed(to))
+  claim identical(@stages, old @stages) and identical(@tags, old @tags)
+  claim @lots.size == old @lots.size
   claim every index, lot in @lots {
     before = (old @lots)[index]
     lot == Lot { ..before, sources: lot.sources }
-      and if succeeds and lot.name == to {
+      and if succeeds and @is_called(index, to) {
         lot.sources.last() is some(source)
-          and @lots.get(source)?.name == from
+          and @is_called(source, from)
           and lot.sources == before.sources + [source]
       } else {
         lot.sources == before.sources
