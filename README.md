@@ -44,6 +44,24 @@ once invisible characters are left out, every kind of space is taken as a plain 
 either end, and accents are put in one form (NFC). Case and real accents matter, and look-alike
 letters from two alphabets still make two lots. A transfer has to give a name exactly as it's listed.
 
+## Giving tags in place of names
+
+Every command takes `--tags`. The lots file then needs a column `tag`, with one tag or a blank in each
+cell, and a transfer's `from` and `to` may each give a lot's name or its tag. A lot in any stage may
+have one. Without the option, the column is ignored.
+
+    lot,stage,result,tag        from,to
+    BA-1,bale,,0412-7731        0412-7731,BL-1
+    BL-1,blend,,                BL-1,PAL-9
+    YN-1,yarn,faulty,PAL-9
+
+A tag has to be given exactly as it's listed, so case and leading zeros matter. The lists, the picture
+and the message about a loop show your names, just as if you'd written them out. The option works
+together with `--complaint` and `--stages`.
+
+A tag has to mean one lot. So the lots file is refused if a tag is another lot's tag or name, or only
+looks like it, even if no transfer gives it.
+
 ## Reading the picture
 
 - Each grid joins two stages, and each cell is one transfer. Point at a cell to see its two lots.
@@ -81,8 +99,8 @@ The summary, the panel and the counts of good descendants are still those of the
 There are three limits:
 
 - **One complaint's list isn't all that mustn't ship.** A faulty lot that was set aside is held only
-  if this complaint's material reached it, and so are the lots that it went into. Check your own
-  faulty marks, and run `hold` for each of the other complaints too.
+  if this complaint's material reached it. The same goes for the lots that it went into. Check your
+  own faulty marks, and run `hold` for each of the other complaints too.
 - A lot belongs to one complaint. A cell that says `neps, shade` is one name, and matches neither.
 - Reused waste makes the list and the picture long. If each blend's waste goes into the next, a
   suspect leads to every later lot, and every earlier bale leads to the complaint.
@@ -92,10 +110,11 @@ There are three limits:
 Proved, for any records and any order of the lots, if the program finishes:
 
 - **The records** (src/records.stet, src/mill.stet). Once a row is split into cells, its lot or its
-  transfer is added just as given. That's refused just when the lot's name is taken or looks like an
-  earlier one, or the transfer names an unlisted lot. No two lots' names are the same or look alike,
-  but which names look alike is only tested. Applying `--stages`, sorting the lots and merging
-  repeated transfers lose no lot or transfer, add none, and leave each lot its name, stage and mark.
+  transfer is added just as given. That's refused just when the lot's name or tag is, or looks like,
+  an earlier lot's name or tag, or the transfer gives one that isn't listed. No two lots have names or
+  tags that are the same or look alike, but which ones look alike is only tested. A transfer finds the
+  same lot by its tag as by its name. Applying `--stages`, sorting the lots and merging repeated
+  transfers lose no lot or transfer, add none, and leave each lot its name, stage and mark.
 - **The complaint** (src/records.stet). Given a row's result and complaint, its lot counts as faulty
   just if it has the chosen name, and no good mark changes. It's refused just if it has the name
   and isn't marked faulty.
@@ -132,6 +151,8 @@ Only tested, mostly by comparing generated mills with a slow model:
   without a refusal, and that spaces around a cell never change the answer.
 - That choosing a complaint gives the same suspects and counts as blanking the other faulty marks,
   the numbers in the lines below the summary, and which stages a complaint's picture has.
+- That whole files of tags get the same lists, picture and message about a loop as names do, that a
+  blank isn't a tag, and that the column is ignored without `--tags`.
 - The order of the lots to hold, and the warning that there's no common suspect.
 - That records with no loop aren't refused as having one, and that a loop that's named is real.
 - Writing the SVG and the report's text, that each name is drawn, and that right-to-left names stay
