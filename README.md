@@ -107,58 +107,64 @@ There are three limits:
 
 ## What's proved, and what's only tested
 
-Proved, for any records and any order of the lots, if the program finishes:
+The proofs hold for any records, if the program finishes. They cover what's worked out from the
+records. Reading the files, and turning the answers into text and SVG, are only tested.
 
-- **The records** (src/records.stet, src/mill.stet). Once a row is split into cells, its lot or its
-  transfer is added just as given. That's refused just when the lot's name or tag is, or looks like,
-  an earlier lot's name or tag, or the transfer gives one that isn't listed. No two lots have names or
-  tags that are the same or look alike, but which ones look alike is only tested. A transfer finds the
-  same lot by its tag as by its name. Applying `--stages`, sorting the lots and merging repeated
-  transfers lose no lot or transfer, add none, and leave each lot its name, stage and mark.
-- **The complaint** (src/records.stet). Given a row's result and complaint, its lot counts as faulty
-  just if it has the chosen name, and no good mark changes. It's refused just if it has the name
-  and isn't marked faulty.
-- **What's shown** (src/excerpt.stet). Without `--complaint`, it's the whole mill. With it, it's just
-  the lots described above, each once and with its name and mark, and just the transfers between
-  them. That includes each transfer of every route into the complaint's lots.
-- **The grids** (src/layout.stet). Each transfer that's shown is exactly one cell, which is at its two
-  lots, and there are no other cells. A lot has the same position in both grids that share it.
-- **The page** (src/geometry.stet, src/picture.stet). Two positions get lanes that don't overlap. No
-  grid covers another, no cell covers another, and no name's box covers a grid or another name's.
-  Each cell gets one shape, in a box that's in line with the names of its two lots and with no other
-  lot's. These proofs stop at the boxes that are passed to src/svg.stet.
+With `--complaint`, "faulty" below means just that complaint's lots. Other faulty lots count as
+unmarked, so they aren't a reason to hold anything.
+
+Proved:
+
+- **The records** (src/records.stet, src/mill.stet). Each lot and transfer is kept just as it was
+  read, and a repeated transfer counts once. Sorting the lots and applying `--stages` lose nothing,
+  add nothing, and change no lot's name, stage or mark.
+- **Names and tags** (src/records.stet). A lot is refused if its name or tag is, or looks like, an
+  earlier lot's name or tag. A transfer is refused if it gives one that isn't listed. No others are
+  refused for those reasons. A transfer finds the same lot by its tag as by its name.
+- **The complaint** (src/records.stet). Just the lots with the chosen complaint count as faulty, and
+  no good mark changes. A lot that has the complaint but isn't marked faulty is refused.
 - **The suspects** (src/tracing.stet). Each suspect leads to every faulty lot other than itself.
   Each lot that does so is a suspect, unless no other lot is faulty. A lot's counts of good and of
   faulty descendants include each such lot once.
-- **The verdict** (src/report.stet). It lists each suspect once and no other lot, by fewest good
-  descendants, then latest stage, then name, and its headline counts them. If there's none, the
-  headline says so, and it lists just the near misses. This stops before the table is written.
-- **The lots to hold** (src/holds.stet). Each unmarked lot that a common suspect or a faulty lot is or
-  leads to is listed once, and no other lot is. Its reason is the best one, with ties going to fewest
-  steps and then name, and no route from that reason is shorter than its steps. This stops before the
-  table is written.
-- **The highlighted names** (src/highlights.stet, src/picture.stet). Just the suspects' names get the
-  class for red or amber, and just those with the fewest good descendants get red. A suspect's name
-  is followed by its count of good descendants in the whole mill.
-- **Saving** (src/main.stet). Nothing is drawn or listed for records that were refused. A file is only
-  saved after the system has said that it's neither of the two that were read. That doesn't cover a
-  shell's `>`, records that are piped in, or another program that moves the files meanwhile.
+- **The list of suspects** (src/report.stet). It has each suspect once and no other lot, by fewest
+  good descendants, then latest stage, then name, and its headline counts them. If there's none, the
+  headline says so, and the list has just the near misses: the sources that account for the most
+  faulty lots.
+- **The lots to hold** (src/holds.stet). Each unmarked lot that's a common suspect, or that a common
+  suspect or a faulty lot leads to, is listed once, and no other lot is. Its reason and its steps are
+  as described above. Among equally good reasons, it gets the nearest, and then the first by name.
+- **What's shown** (src/excerpt.stet). Without `--complaint`, the picture has the whole mill. With it,
+  it has just the lots described under "Following one complaint", each once, and just the transfers
+  between them. So every route into the complaint's lots is whole.
+- **The grids** (src/layout.stet). Each transfer that's shown is exactly one cell, and there are no
+  other cells. A lot has the same position in both grids that share it.
+- **The page** (src/geometry.stet, src/picture.stet). Each cell is in line with the names of its two
+  lots, and with no other lot's. No grid covers another, no cell covers another, and no name's box
+  covers a grid or another name's box.
+- **The highlighted names** (src/highlights.stet, src/picture.stet). Just the suspects' names are red
+  or amber, and just those with the fewest good descendants are red. A suspect's name is followed by
+  its count of good descendants in the whole mill.
+- **Saving** (src/main.stet). Nothing is drawn or listed for records that were refused. `-o` never
+  saves over either of the two files that were read. That doesn't cover a shell's `>`, records that
+  are piped in, or another program that moves the files meanwhile.
 
 Only tested, mostly by comparing generated mills with a slow model:
 
-- Splitting the CSV files into rows and cells, passing each row on, the other refusals, their
-  messages and lines, and the order of the stages. That includes that a quote never swallows a row
-  without a refusal, and that spaces around a cell never change the answer.
+- Reading the options and the files: choosing the separator, splitting the rows, finding the columns,
+  reading `good` and `faulty`, and passing each row on. That includes the rules above for quotes and
+  spaces. REVIEWS.md has some odd files that are misread without a refusal.
+- Which names look alike, the other refusals, their messages and lines, and the order of the stages.
 - That choosing a complaint gives the same suspects and counts as blanking the other faulty marks,
   the numbers in the lines below the summary, and which stages a complaint's picture has.
 - That whole files of tags get the same lists, picture and message about a loop as names do, that a
   blank isn't a tag, and that the column is ignored without `--tags`.
 - The order of the lots to hold, and the warning that there's no common suspect.
 - That records with no loop aren't refused as having one, and that a loop that's named is real.
-- Writing the SVG and the report's text, that each name is drawn, and that right-to-left names stay
-  in their places. The tests read the SVG back, by what each cell lines up with.
-- Which cells are references, the colors of cells and lanes, the stages' tabs, the panel, and that
-  everything fits on the page.
+- Writing out the two lists and the SVG, with the names that show when you point at a cell. That
+  includes that each name is drawn, and that right-to-left names stay in their places.
+- That a name fits in its box. The tests assume a fixed-width font, so a name in another may not.
+- Which cells are references, the colors of cells, rows and columns, the stages' tabs, the panel,
+  and that everything fits on the page.
 - Reordering, which is a heuristic. It finds the blocks in shuffled test mills, even where material
   skips stages, but needn't find the best order for every mill. One lot that goes into every blend
   can fold a season's blocks, so that two stretches of it are interleaved.
