@@ -59,3 +59,74 @@ These follow the rules as they're written, or no rule covers them.
 
 The owner has already accepted the limits behind most of these. Two other known limits were as
 README.md says: reused waste makes the hold list long, and a bale in every blend folds the blocks.
+
+## 2027-01-08, at b74580c
+Two bugs, both in the order of the picture's lots. Neither changes a suspect, a count or a lot to hold.
+The code is as it was for the review above, so that one's bug is still open.
+
+### What was tried
+- The reordering, on about 3,000 generated mills: blocks with stray transfers, two raw materials, a
+  stage that most material skips, and the order that NOTES.md gives for references.
+- About 50 odd files and options: joined exports, byte order marks, stray end-of-file bytes, names of
+  invisible characters, transfers typed backward, and options that are repeated or lack a value.
+- Names with markup, emoji and other scripts. The SVG stayed well formed. Measured in Chromium, only a
+  name of 12 circled digits ran out of its box. A year's picture (31 MB) took 17 seconds to open there.
+- `-o` through a hard link and open descriptors, four runs saving one file at once, and runs that were
+  killed. The records and the earlier picture always stayed whole.
+- 450,000 lots and 1.5 million transfers, with tags, reused waste and good marks on every bale. Each
+  command took from 12 to 21 seconds, with or without `--complaint`.
+
+### Bug: a stage between the bales and the blends hides the blocks
+Two laydowns take turns. B1 and B2 go into the odd blends, B3 and B4 into the even ones, and one lot
+of polyester into all six.
+
+    { echo lot,stage,result; for i in 1 2 3 4; do echo B$i,bale,; done; echo P1,polyester,
+      for i in 1 2 3 4 5 6; do echo M$i,blend,; done; } > lots.csv
+    { echo from,to; for i in 1 3 5; do printf "B1,M$i\nB2,M$i\nP1,M$i\n"; done
+      for i in 2 4 6; do printf "B3,M$i\nB4,M$i\nP1,M$i\n"; done; } > transfers.csv
+    tmp/main draw lots.csv transfers.csv -o mill.svg
+
+- **Right:** two blocks, with M1, M3 and M5 together, and M2, M4 and M6. They're drawn so if P1's stage
+  is `bale`, or with `--stages polyester,bale,blend`. SPEC.md says that the lots are reordered to reveal
+  blocks, and README.md that they're found "even where material skips stages". It allows an order that
+  isn't the best, and two stretches that are interleaved, but here no block is found at all.
+- **Seen:** the blends come as M6, M1, M2, M3, M4, M5, so no two with the same bales are side by side.
+  With 8 laydowns and 32 shuffled blends, the 8 blocks were in 26 to 31 pieces, in each of ten tries.
+  Three or six lots of polyester did about the same.
+- **Likewise for the bales:** add `D1,dye,` to examples/lots.csv, and `BA-102,D1` and `D1,BL-25` to
+  its transfers, and draw with `--stages bale,dye,blend,sliver,roving,yarn`. The 11 groups of bales
+  that went into the same blends, each of which was in one piece, are now in 30. No two of the four red
+  suspects, which were side by side, are neighbors.
+
+### Minor bug: a lot that's fed only by references can come before one that isn't
+
+    printf 'lot,stage,result\nB1,bale,\nM1,blend,\nS1,sliver,\nS2,sliver,\nS3,sliver,\n' > lots.csv
+    printf 'Y1,yarn,\nY2,yarn,\n' >> lots.csv
+    printf 'from,to\nM1,S1\nB1,S2\nS3,Y1\nS1,Y2\nS2,Y1\nS2,Y2\n' > transfers.csv
+    tmp/main draw lots.csv transfers.csv -o mill.svg
+
+- **Right:** S1 before S2. They're in one family, and NOTES.md says that lots whose sources are all
+  references come "after the lots that were fed by the stage before".
+- **Seen:** S3, S2, S1. It happened in 50 of 3,000 small random mills. This picture reads well, so it
+  may be the note that should change.
+
+### For the owner to decide
+These follow the rules as they're written, or no rule covers them.
+
+1. **A transfer that's typed backward can clear the true source.** B1 went into the blends M1 and M2,
+   each of which made a faulty yarn. With `M2,B1` in place of `B1,M2`, the row is taken as reused waste.
+   M2 is ranked first, B1 is no longer a suspect, and neither list gives a sign. Should the summary
+   count the transfers that go back a stage?
+2. **One faulty lot with no transfers can empty the hold list.** In a mill with 6 lots to hold, marking
+   one more yarn faulty before its transfers were entered gave `0 lots to hold`. It does warn that
+   there's no common suspect, but neither list names the faulty lot that has no source.
+3. **The list of suspects doesn't say that a suspect is marked good.** Good B1 and unmarked B2 both went
+   into faulty Y1. Their rows read the same, and B1 is first. Only the staircase shows the mark.
+4. **A few stray transfers break up many blocks.** With 50 separate lines of 21 lots, 50 strays among
+   about 2,600 transfers left the blocks in a quarter more pieces, and 100 in nearly twice as many.
+5. **A name or a tag of just invisible characters isn't blank.** A lot that's named by a zero-width
+   space is accepted, and is listed as a suspect with no name.
+6. **`--stages` can't name a stage with a comma in it,** such as `yarn, ring`, so the records are refused.
+7. **More cases of the first review's gaps 1 and 9.** A ditto mark that a spreadsheet saved in the
+   column `complaint` is another complaint, so its lot is set aside. `B-1` with a plain hyphen and with
+   a no-break one (U+2011) are two lots, and hide a suspect.
