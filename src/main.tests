@@ -173,6 +173,63 @@ test "spaces outside quotes are dropped, in both files and their headers" with s
   })
 }
 
+test "tabs around the commas don't lose a faulty mark" with scenarios {
+  lots = "lot\t,\tstage\t,\tresult\nB1\t,\tbale\t,\t\nB2\t,\tbale\t,\t\n"
+    + "Y1\t,\tyarn\t,\tfaulty\nY2\t,\tyarn\t,faulty\t\n"
+  expected = """
+    4 lots in 2 stages, and 3 transfers. Marked: 2 faulty, 0 good.
+    1 common suspect. Each leads to every faulty lot. The fewer good descendants, the likelier.
+
+    lot  stage  faulty lots  good descendants
+    B1   bale        2 of 2                 0
+
+    """
+
+  with_records(() => {
+    expect run_on("suspects", lots, "from,to\nB1,Y1\nB1,Y2\nB2,Y1\n")
+      == CommandResult { stdout: expected }
+  })
+}
+
+test "tabs around semicolons and bars are dropped, in both files" with scenarios {
+  lots = "lot\t;\tstage\t;\tresult\nB1\t;\tbale\t;\t\nB2\t;\tbale;\t\t\n"
+    + "Y1\t;\tyarn\t;\tfaulty\nY2\t;\tyarn\t;\t\n"
+  expected = """
+    4 lots in 2 stages, and 3 transfers. Marked: 1 faulty, 0 good.
+    3 lots to hold.
+
+    lot  stage  because of   steps
+    Y2   yarn   B2 (0 good)      1
+    B1   bale   B1 (0 good)      0
+    B2   bale   B2 (0 good)      0
+
+    """
+
+  with_records(() => {
+    expect run_on("hold", lots, "from\t|\tto\nB1\t|\tY1\nB2\t|\tY1\nB2\t|Y2\t\n")
+      == CommandResult { stdout: expected }
+  })
+}
+
+test "tabs still separate cells if only the notes have commas" with scenarios {
+  lots = "lot\tstage\tresult\tnotes, if any\nB1\tbale\t\twet, torn\nB2\tbale\t\t\n"
+    + "Y1\tyarn\tfaulty\t\nY2\tyarn\tfaulty\t\n"
+  expected = """
+    4 lots in 2 stages, and 3 transfers. Marked: 2 faulty, 0 good.
+    2 common suspects. Each leads to every faulty lot. The fewer good descendants, the likelier.
+
+    lot  stage  faulty lots  good descendants
+    Y1   yarn        2 of 2                 0
+    B1   bale        2 of 2                 0
+
+    """
+
+  with_records(() => {
+    expect run_on("suspects", lots, "from\tto\nB1\tY1\nY1\tY2\nB2\tY2\n")
+      == CommandResult { stdout: expected }
+  })
+}
+
 test "other text outside quotes is refused with its line" with scenarios {
   (cell, message) = each(
     ("\"Y2\" x", "there's text after a cell's closing quote"),
