@@ -258,13 +258,24 @@ test "spaces around a cell, quoted or not, never change the answer" (
     sheet.styled(cells[row][column], styles[(row * width + column) % styles.size])
   }))
 
-  // Tabs around every name give the header a second separator, and then it's still guessed.
-  by_tabs = padded[0].join(sheet.separator())
-    .split('\t')
-    .map(part => { unicode.trim(part).replace("\"", "") })
-
-  if sheet.divider != :tab and sheet.cells()[0].all(name => by_tabs.has(name)) { return }
   expect sheet.answer_to(padded) == sheet.answer_to(cells)
+}
+
+// Every name in the header has a tab on both sides, so tabs find the columns too.
+test "tabs that line up the cells never change the answer" (
+  sheet: Sheet,
+  tabs: [(Number, Number); 7],
+) {
+  cells = sheet.cells()
+  width = cells[0].size
+  padded = List.filled_by(cells.size, row => List.filled_by(width, column => {
+    (before, after) = tabs[(row * width + column) % tabs.size]
+    least = Int(row == 0)
+    cell = "\t".repeat(least + before % 2) + cells[row][column] + "\t".repeat(least + after % 2)
+    cell.replace(sheet.separator(), "")
+  }))
+
+  expect sheet.answer_to(padded) == :accepted(sheet.sample.mill())
 }
 
 test "a space before a quote doesn't sway the guess between two separators" {
@@ -272,9 +283,8 @@ test "a space before a quote doesn't sway the guess between two separators" {
   expect transfers_of(read(two_lots, transfers)) == ["B>Y"]
 }
 
-// The header fits two separators, so the guess may be wrong, but it has to be the same. Tabs are
-// left out of the padding, since they're one of the separators to choose from.
-test "spaces never change which separator is guessed" (
+// The header fits two separators, so the guess may be wrong, but it has to be the same.
+test "spaces and tabs never change which separator is guessed" (
   sample: Sample,
   is_comma: Bool,
   notes: [(Number, Bool); 3],
@@ -293,7 +303,7 @@ test "spaces never change which separator is guessed" (
 
   padded = List.filled_by(cells.size, row => List.filled_by(3, column => {
     (before, after) = paddings[(row * 3 + column) % paddings.size]
-    "{before.text}{cells[row][column]}{after.text}".replace("\t", "")
+    "{before.text}{cells[row][column]}{after.text}"
   }))
 
   expect sheet.answer_to(padded) == sheet.answer_to(cells)
