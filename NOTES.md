@@ -36,6 +36,7 @@
 14. Records that give tags get the same lists and the same picture as they would with our names
     written out.
 15. No name or tag that's accepted could mean two lots.
+16. Tabs that don't separate cells never change the answer.
 
 ## Other rules
 - Any lot may be marked, in any stage. A lot that's marked good can still be a suspect, and isn't
@@ -46,6 +47,8 @@
   They aren't highlighted, and the exit code is 0.
 - Spaces of any kind around a cell are dropped, inside or outside its quotes, and so are tabs that
   don't separate cells. Other text outside the quotes is refused, as is a quote in an unquoted cell.
+- Tabs lose even in a file that they were meant to separate, if a column's name is a list with every
+  needed name in it, such as `moved by, from, to`. Its rows are then refused or misread.
 - Empty rows are skipped, whatever their width, and the first other row is the header. Case matters
   in the names of lots and stages, but not in headers or results.
 - These are refused: no lots, a lot that's listed twice, a blank name, a name with a control

@@ -31,9 +31,12 @@ A result is `good`, `faulty` or blank. The stages come in the order that they're
 your file is sorted another way, give the order, as in `--stages bale,blend,sliver,roving,yarn`.
 
 Cells may be separated by commas, semicolons, tabs or bars, whichever finds the most of the needed
-columns in the header. Spaces around a cell are dropped, whether or not it's quoted. If the header
-has every needed name under two separators, as `from;to;moved by, from, to` does, the separator is
-guessed, and a wrong guess can get good records refused. Tabs on both sides of each comma do that too.
+columns in the header. Spaces around a cell are dropped, whether or not it's quoted. If commas,
+semicolons or bars find every needed name, tabs don't separate cells, and are dropped as spaces are.
+
+If the header has every needed name under two of those three, as `from;to;moved by, from, to` does,
+the separator is guessed. A wrong guess can get good records refused, **or misread with no warning**,
+so rename such a column.
 
 A quoted cell may run over several lines. But so does a ditto mark (`"`), which would swallow the
 rows below it. So the records are refused if a line that begins inside a cell holds at least as many
@@ -151,8 +154,8 @@ Proved:
 Only tested, mostly by comparing generated mills with a slow model:
 
 - Reading the options and the files: choosing the separator, splitting the rows, finding the columns,
-  reading `good` and `faulty`, and passing each row on. That includes the rules above for quotes and
-  spaces. REVIEWS.md has some odd files that are misread without a refusal.
+  reading `good` and `faulty`, and passing each row on. That includes the rules above for quotes,
+  spaces and tabs. REVIEWS.md has some odd files that are misread without a refusal.
 - Which names look alike, the other refusals, their messages and lines, and the order of the stages.
 - That choosing a complaint gives the same suspects and counts as blanking the other faulty marks,
   the numbers in the lines below the summary, and which stages a complaint's picture has.

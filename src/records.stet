@@ -311,11 +311,18 @@ const separators: [csv.Separator; 4] = [',', ';', '\t', '|']
 // goes by the shape of the rows, which empty rows and lists in other columns can spoil.
 fn separator_in(text: Str, columns: [Str]) -> csv.Separator {
   most = separators.map(separator => columns_found(text, separator, columns)).max()
-  best = separators.filter(separator => columns_found(text, separator, columns) == most)
+  var best = separators.filter(separator => columns_found(text, separator, columns) == most)
+
+  // If another separator finds every column, tabs only line the cells up.
+  if most == columns.size and best.size > 1 { best.retain(separator => separator != '\t') }
   if best is [only] { return only }
 
-  // Spaces would sway the guess, as it doesn't see a quoted cell that follows one.
-  unspaced = unicode.split_where(text, c => rows.is_padding(c) and c != '\t').list().join("")
+  // Padding would sway the guess, as it doesn't see a quoted cell that follows a space.
+  keeps_tabs = best.has('\t')
+  unspaced = unicode
+    .split_where(text, c => rows.is_padding(c) and not (keeps_tabs and c == '\t'))
+    .list()
+    .join("")
   guess = csv.guess_separator(unspaced)
   if not best.has(guess) { return best[0] }
   if not header_in(text, guess).is_empty() { return guess }
