@@ -411,6 +411,27 @@ test "--complaint has to name a complaint" with scenarios {
   })
 }
 
+test "a second --complaint is a wrong option, even with the same name" with scenarios {
+  lots = "lot,stage,result,complaint\nB1,bale,,\nB2,bale,,\nY1,yarn,faulty,neps\n"
+    + "Y2,yarn,faulty,shade\nY3,yarn,,\nY4,yarn,,\n"
+  options = "--complaint neps --complaint {each("shade", "neps")}"
+  with_records(() => {
+    command = "{each("hold", "draw", "suspects")} {options}"
+    refused = run_on(command, lots, "from,to\nB1,Y1\nB1,Y3\nB2,Y2\nB2,Y4\n")
+    expect refused.exit_code == 2 and refused.stdout == ""
+    expect refused.stderr.contains("--complaint")
+  })
+}
+
+test "any other option may be given again, and the last one counts" with scenarios {
+  with_records(() => {
+    once = run_on("draw --tags --stages bale,blend,yarn", tagged_lots, scanned_transfers)
+    twice = "draw --tags --stages yarn -o a.svg --tags --stages bale,blend,yarn -o b.svg"
+    expect run_on(twice, tagged_lots, scanned_transfers) == CommandResult {}
+    expect read_file("a.svg") is none and read_file("b.svg") == once.stdout
+  })
+}
+
 test "the lots to hold for one complaint include a lot that was set aside" with scenarios {
   expected = """
     14 lots in 4 stages, and 12 transfers. Marked: 2 faulty, 1 good.
