@@ -423,6 +423,36 @@ test "a second --complaint is a wrong option, even with the same name" with scen
   })
 }
 
+type Verb = draw | suspects | hold
+type Fault = neps | shade
+
+// One use of --complaint, which goes before the first file, between the two or after them.
+data Request { fault: Fault, is_joined: Bool, place: Number }
+
+test "a complaint that's asked for is followed, unless there's more than one" (
+  verb: Verb,
+  first: Request,
+  more: [Request?; 2],
+) with scenarios {
+  requests = more.filter_map(request => request) + [first]
+  var words: List<Text> = [verb.name, "lots.csv", "transfers.csv"]
+  for request in requests {
+    sign = if request.is_joined { "=" } else { " " }
+    words[request.place % 3].add(" --complaint{sign}{request.fault.name}")
+  }
+
+  with_records(() => {
+    write_file("lots.csv", season_lots)
+    write_file("transfers.csv", season_transfers)
+    answer = run_command(words.join(" "))
+    if requests.size == 1 {
+      expect answer.exit_code == 0 and answer.stdout.contains("Complaint: {first.fault.name}. ")
+    } else {
+      expect answer.exit_code == 2 and answer.stdout == "" and answer.stderr.contains("--complaint")
+    }
+  })
+}
+
 test "any other option may be given again, and the last one counts" with scenarios {
   with_records(() => {
     once = run_on("draw --tags --stages bale,blend,yarn", tagged_lots, scanned_transfers)
