@@ -37,6 +37,7 @@
     written out.
 15. No name or tag that's accepted could mean two lots.
 16. Tabs that don't separate cells never change the answer.
+17. No complaint that I ask for is ignored.
 
 ## Other rules
 - Any lot may be marked, in any stage. A lot that's marked good can still be a suspect, and isn't
@@ -74,6 +75,7 @@
   those, after the lots that were fed by the stage before.
 - With `--complaint`, the column `complaint` is a needed one, so a control character in any of its
   cells is refused. Only the chosen complaint's lots have to be marked faulty.
+- Any option but `--complaint` may be given again, and the last one counts.
 - Spaces around the name after `--complaint` are dropped, as they are around a cell. A mistake in
   either file is reported before a name that no lot has.
 - Among reasons to hold a lot that are equally strong, the one with the fewest steps is given, and

@@ -93,7 +93,7 @@ reason's good descendants, fewest first. Ties go by latest stage, then fewest st
 Every command takes `--complaint NAME`. The lots file then needs a column `complaint`, with one name
 or a blank in each cell. The lots with that name, whatever the case of A to Z, have to be marked
 faulty. Other faulty lots are set aside and count as unmarked, and a line below the summary counts
-them.
+them. Giving `--complaint` more than once is a wrong option, even with the same name.
 
 The picture then shows just the complaint's lots, those that lead to one of them, and those that one
 of them or a common suspect leads to, with the transfers between those. So every lot to hold is there.

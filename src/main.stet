@@ -133,8 +133,21 @@ fn run(command: Command) {
   }
 }
 
+// The library keeps just the last use of an option. It could refuse repeats, but only of every
+// option, and for a list its help would say that the option can be repeated.
+fn read_command() -> Command {
+  command = cli.read<Command>("staircase")
+  words = Env.args()
+  options_end = words.find_where(word => word == "--") else words.size
+  if words[..options_end].count(word => word.cut('=').0 == "--complaint") > 1 {
+    fail cli.invalid("staircase", "--complaint can only be given once")
+  }
+
+  command
+}
+
 fn main() -> u8 {
-  command = cli.read<Command>("staircase") catch e { return cli.report(e) }
+  command = read_command() catch e { return cli.report(e) }
   run(command) catch stop {
     return io.report(stop.exit_code, "staircase: {system.unquoted_line(stop.message)}")
   }

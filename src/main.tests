@@ -453,6 +453,15 @@ test "a complaint that's asked for is followed, unless there's more than one" (
   })
 }
 
+test "a value or a file that's called --complaint isn't a second use of it" with scenarios {
+  with_records(() => {
+    write_file("--complaint", season_lots)
+    write_file("transfers.csv", season_transfers)
+    expect run_command("hold --complaint neps --out=--complaint=x -- --complaint transfers.csv")
+      == CommandResult {}
+  })
+}
+
 test "any other option may be given again, and the last one counts" with scenarios {
   with_records(() => {
     once = run_on("draw --tags --stages bale,blend,yarn", tagged_lots, scanned_transfers)
