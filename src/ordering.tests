@@ -71,6 +71,69 @@ test "rotor yarns, which skip the roving, gather into blocks too" {
   expect has_solid_blocks(mill_of(lots, "S>R R>ring T>T1 T>T2 U>U1 U>U2"))
 }
 
+// How many runs of equal keys the lots of a stage are drawn in.
+// in.
+fn pieces_in<K: Equal + Copy>(records: Mill, stage: Str, key: fn(Size) -> K) -> Int {
+  position = ranks(records)
+  lots = records.indexes().filter(lot => records.stages[records.lots[lot].stage] == stage)
+  lots.sorted_by(lot => position[lot]).chunks_by(key).size
+}
+
+fn pieces_of_blends(records: Mill) -> Int {
+  pieces_in(records, "blend", blend => {
+    records.lots[blend].sources.filter(source => records.lots[source].stage == 0)
+  })
+}
+
+test "polyester that goes into every blend doesn't hide two laydowns that take turns" {
+  lots = "B1:bale B2:bale B3:bale B4:bale P1:polyester "
+    + "M1:blend M2:blend M3:blend M4:blend M5:blend M6:blend"
+  odd = [1, 3, 5].map(n => "B1>M{n} B2>M{n} P1>M{n} ").join("")
+  even = [2, 4, 6].map(n => "B3>M{n} B4>M{n} P1>M{n} ").join("")
+  expect pieces_of_blends(mill_of(lots, odd + even)) == 2
+}
+
+test "eight laydowns are eight pieces, with one lot of polyester or three" (
+  seed: u64,
+  has_three: Bool,
+  is_one_each: Bool,
+) {
+  var rng = random.new(seed), transfers = List<Text>()
+  var bales = List.filled_by(16, n => "B{n}:bale"), blends = List.filled_by(32, n => "M{n}:blend")
+  polyester = List.filled_by(if has_three { 3 } else { 1 }, n => "P{n}:polyester")
+  for blend in 0..32 {
+    for n in 0..2 { transfers.push("B{blend / 4 * 2 + n}>M{blend}") }
+    for n in 0..polyester.size {
+      if not is_one_each or n == blend % polyester.size { transfers.push("P{n}>M{blend}") }
+    }
+  }
+
+  rng.shuffle(edit bales)
+  rng.shuffle(edit blends)
+  expect pieces_of_blends(mill_of((bales + polyester + blends).join(" "), transfers.join(" "))) == 8
+}
+
+const example_lots: Str = embed "../examples/lots.csv"
+const example_transfers: Str = embed "../examples/transfers.csv"
+
+test "one dyed lot doesn't scatter the example's bales" {
+  stages: List<Text> = ["bale", "dye", "blend", "sliver", "roving", "yarn"]
+  dyed = read("{example_lots}D1,dye,\n", "{example_transfers}BA-102,D1\nD1,BL-25\n", stages)
+  blends = dyed.lots.filter(lot => stages[lot.stage] == "blend")
+  expect pieces_in(dyed, "bale", bale => blends.map(blend => blend.sources.has(bale))) == 11
+}
+
+test "a mill with no references keeps its order" {
+  records = mill_of(
+    "A:bale B:bale C:bale D:bale E:bale K:blend L:blend M:blend N:blend X:yarn Y:yarn Z:yarn",
+    "A>K A>M B>L B>N C>K C>L C>N D>M E>K E>N K>Y L>X L>Z M>Z N>X N>Y",
+  )
+
+  position = ranks(records)
+  drawn = records.indexes().sorted_by(lot => (records.lots[lot].stage, position[lot]))
+  expect drawn.map(lot => records.lots[lot].name[..]).join("") == "BCEADLNKMXZY"
+}
+
 // How many lots a production line has in each stage. It skips the stages where it has none.
 type Batch = Int where 0 <= it <= 3
 type Line = [Batch; 5]
