@@ -23,8 +23,9 @@ fn shuffled_mill(seed: u64, blends: Int, bales_each: Int, step: Int) -> Mill {
 }
 
 // Whether the cells in each row and each column of each grid make one unbroken run.
-fn has_solid_blocks(records: Mill) -> Bool {
-  position = ranks(records)
+fn has_solid_blocks(records: Mill) -> Bool { is_solid_at(records, ranks(records)) }
+
+fn is_solid_at(records: Mill, position: [Int]) -> Bool {
   records.indexes().all(lot => {
     fed = records.indexes().filter(other => records.lots[other].sources.has(lot))
     is_run(records.lots[lot].sources.map(source => position[source]))
@@ -111,6 +112,39 @@ test "eight laydowns are eight pieces, with one lot of polyester or three" (
   rng.shuffle(edit bales)
   rng.shuffle(edit blends)
   expect pieces_of_blends(mill_of((bales + polyester + blends).join(" "), transfers.join(" "))) == 8
+}
+
+// A lot that's beside the main line, in one of two stages before the blends or two before the
+// yarns. It may be made from an earlier lot, and it goes into one lot of a later stage, or all of
+// them.
+data SideLot { stage: SideStage, source: u8?, target: u8, is_in_all: Bool }
+type SideStage = Int where it is 1 | 2 | 4 | 5
+
+test "stages beside the main line leave its blocks whole" (
+  seed: u64,
+  is_band: Bool,
+  sides: [SideLot?; 4],
+) {
+  line = shuffled_mill(seed, 8, 6, if is_band { 2 } else { 6 })
+  var lots = line.lots.map(lot => Lot { ..lot, stage: 3 * lot.stage })
+  for side in sides.filter_map(side => side) {
+    earlier = line.indexes().filter(lot => lots[lot].stage < side.stage)
+    later = line.indexes().filter(lot => lots[lot].stage > side.stage)
+    target = later[Int(side.target) % later.size]
+    for lot in later {
+      is_fed = if side.is_in_all { lots[lot].stage == lots[target].stage } else { lot == target }
+      if is_fed { lots[lot].sources.push(lots.size) }
+    }
+
+    var sources = List<Size>()
+    if side.source is some(source) { sources.push(earlier[Int(source) % earlier.size]) }
+    lots.push(Lot { name: "side {lots.size}", stage: side.stage, mark: :unmarked, sources })
+  }
+
+  whole = Mill.of(["bale", "s1", "s2", "blend", "s4", "s5", "yarn"], lots)
+  rank = ranks(whole)
+  position = Map.of(whole.indexes(), index => (copy whole.lots[index].name, rank[index]))
+  expect is_solid_at(line, line.lots.map(lot => position[lot.name]))
 }
 
 const example_lots: Str = embed "../examples/lots.csv"
