@@ -71,8 +71,10 @@
 - If the first lots listed skip a stage, and `--stages` isn't given, that stage is drawn too late and
   its transfers become references. The same lots are suspects.
 - Lots that any transfer links stay together, with the largest family first, so a lot with no
-  transfers comes after them. Within a family, lots whose sources are all references are sorted by
-  those, after the lots that were fed by the stage before.
+  transfers comes after them. Within a family, a lot is sorted by its sources in one stage: the one
+  whose transfers to its own stage make the most blocks, even if they're references. The same goes
+  for the lots that it went into. Nearer stages break ties, and material that goes back only counts
+  for a lot that has no other source.
 - With `--complaint`, the column `complaint` is a needed one, so a control character in any of its
   cells is refused. Only the chosen complaint's lots have to be marked faulty.
 - Any option but `--complaint` may be given again, and the last one counts.

@@ -169,8 +169,9 @@ Only tested, mostly by comparing generated mills with a slow model:
 - Which cells are references, the colors of cells, rows and columns, the stages' tabs, the panel,
   and that everything fits on the page.
 - Reordering, which is a heuristic. It finds the blocks in shuffled test mills, even where material
-  skips stages, but needn't find the best order for every mill. One lot that goes into every blend
-  can fold a season's blocks, so that two stretches of it are interleaved.
+  skips stages, or a stage such as polyester or dye stands between the bales and the blends. But it
+  needn't find the best order for every mill. One bale that goes into every blend can fold a season's
+  blocks, so that two stretches of it are interleaved.
 
 Checked on every run: no lot is recorded as going into itself, by any route.
 

@@ -7,11 +7,11 @@ import ./mill { Mill }
 const rounds = 12
 
 // The lots that a lot is sorted by on one side. They're all in one stage, `skipped` stages beyond
-// the next.
-data Neighbors { lots: List<Size>, skipped: Int = 0 }
+// the next. Those in any `nearer` stage only break ties.
+data Neighbors { lots: List<Size>, skipped: Int = 0, nearer: List<Size> = [] }
 
-// Each lot's neighbors. A lot follows its references only if nothing in the stage before went into
-// it, so that a stray one can't pull it out of its block.
+// Each lot's neighbors. On each side it follows the stage that makes the most blocks with its own,
+// so that neither a stray transfer nor an additive, such as dye, can pull it out of its block.
 data Links { earlier: List<Neighbors>, later: List<Neighbors> }
 
 // Each stage's lots in order, each lot's position in its stage, and the number of its family.
@@ -20,8 +20,9 @@ data Order { stages: List<List<Size>>, positions: List<Int>, families: List<Int>
 // Returns each lot's position in its stage.
 pub fn ranks(records: Mill) -> List<Int> {
   links = links_in(records)
-  var order = first_order(records)
-  var best = order.positions, least_spread = order.spread(links)
+  lanes = lanes_in(records, links)
+  var order = first_order(records, links)
+  var best = order.positions, least_spread = order.spread(lanes)
   for sweep in 0..2 * rounds {
     if sweep % 2 == 0 {
       for stage in 0..records.stages.size { order.sort_stage(stage, links.earlier) }
@@ -29,7 +30,7 @@ pub fn ranks(records: Mill) -> List<Int> {
       for stage in reverse 0..records.stages.size { order.sort_stage(stage, links.later) }
     }
 
-    spread = order.spread(links)
+    spread = order.spread(lanes)
     if spread <= least_spread {
       best = order.positions
       least_spread = spread
@@ -44,34 +45,86 @@ fn stages_skipped(records: Mill, from: Size, to: Size) -> Int {
   (records.lots[to].stage - records.lots[from].stage - 1).floor_mod(records.stages.size)
 }
 
-fn is_next_stage(records: Mill, from: Size, to: Size) -> Bool {
-  records.lots[from].stage + 1 == records.lots[to].stage
+fn goes_forward(records: Mill, from: Size, to: Size) -> Bool {
+  records.lots[from].stage < records.lots[to].stage
 }
 
 fn links_in(records: Mill) -> Links {
-  var later = List.filled(records.lots.size, Neighbors { lots: [] })
+  var sources = List.filled(records.lots.size, List<Size>())
+  var targets = List.filled(records.lots.size, List<Size>())
   for index, lot in records.lots {
     for source in lot.sources {
-      if is_next_stage(records, source, index) { later[source].lots.push(index) }
+      if not goes_forward(records, source, index) { continue }
+      sources[index].push(source)
+      targets[source].push(index)
     }
   }
 
-  Links { earlier: records.indexes().map(lot => nearest_sources(records, lot)), later }
-}
-
-fn nearest_sources(records: Mill, lot: Size) -> Neighbors {
-  sources = records.lots[lot].sources
-  skipped = sources.map(source => stages_skipped(records, source, lot)).min()
-    else return Neighbors { lots: [] }
-  Neighbors {
-    lots: sources.filter(source => stages_skipped(records, source, lot) == skipped),
-    skipped,
+  var gains = Gains()
+  add_gains(edit gains, records, sources, targets)
+  add_gains(edit gains, records, targets, sources)
+  Links {
+    earlier: records.indexes().map(lot => {
+      neighbors_among(records.lots[lot].sources, records, gains, source => (source, lot))
+    }),
+    later: records.indexes().map(lot => {
+      neighbors_among(targets[lot], records, gains, target => (lot, target))
+    }),
   }
 }
 
-// Keeps each family of linked lots together. The parts of a family that only references join are
-// each walked alone, or waste that's reused all over the mill would fold them.
-fn first_order(records: Mill) -> Order {
+// For a stage and a later one, how many gaps a perfect order would close between their cells.
+type Gains = Map<(Size, Size), F64>
+
+// Takes each lot's lots on one side, and on the opposite one. A lane with k cells in n places has
+// (k - 1)(n - k) / n gaps in a random order. So a lot that goes into one lot, or all, adds nothing.
+fn add_gains(edit gains: Gains, records: Mill, side: [List<Size>], opposite: [List<Size>]) {
+  var places = List.filled(records.stages.size, 0)
+  for index, lot in records.lots { places[lot.stage] += Int(not opposite[index].is_empty()) }
+
+  for index, lot in records.lots {
+    for stage, cells in side[index].group_by(other => records.lots[other].stage) {
+      gaps = F64((cells.size - 1) * (places[stage] - cells.size)) / F64(places[stage])
+      gains.get_or_insert((min(stage, lot.stage), max(stage, lot.stage)), 0.0) += gaps
+    }
+  }
+}
+
+data Choice { lot: Size, gain: F64, skipped: Int }
+
+// Chooses the stage with the most to gain, or the nearest of equals. Material that goes back gains
+// nothing. `transfer` says which way it goes between the lot and one of `others`.
+fn neighbors_among(
+  others: [Size],
+  records: Mill,
+  gains: Gains,
+  transfer: fn(Size) -> (Size, Size),
+) -> Neighbors {
+  choices = others.map(other => {
+    (from, to) = transfer(other)
+    gain = gains.get((records.lots[from].stage, records.lots[to].stage)) else 0.0
+    Choice { lot: other, gain, skipped: stages_skipped(records, from, to) }
+  })
+
+  best = choices.min_by(choice => (-choice.gain, choice.skipped)) else return Neighbors { lots: [] }
+  Neighbors {
+    lots: choices.filter(choice => choice.skipped == best.skipped).map(choice => choice.lot),
+    skipped: best.skipped,
+    nearer: choices.filter(choice => choice.skipped < best.skipped).map(choice => choice.lot),
+  }
+}
+
+// Whether each of a transfer's two lots is sorted by the other.
+fn Links.is_mutual(self, records: Mill, from: Size, to: Size) -> Bool {
+  skipped = stages_skipped(records, from, to)
+  goes_forward(records, from, to)
+    and @later[from].skipped == skipped
+    and @earlier[to].skipped == skipped
+}
+
+// Keeps each family of linked lots together. The parts of a family that no mutual link joins are
+// each walked alone, or an additive or waste that's used all over the mill would fold them.
+fn first_order(records: Mill, links: Links) -> Order {
   var order = Order {
     stages: List.filled(records.stages.size, List<Size>()),
     positions: List.filled(records.lots.size, 0),
@@ -86,7 +139,7 @@ fn first_order(records: Mill) -> Order {
     }
   }
 
-  parts = walks(records, (from, to) => is_next_stage(records, from, to))
+  parts = walks(records, (from, to) => links.is_mutual(records, from, to))
   for part in parts.sorted_by(part => (order.families[part[0]], steps[part[0]])) {
     for lot in part {
       edit stage = order.stages[records.lots[lot].stage]
@@ -130,27 +183,47 @@ fn walks(records: Mill, is_chosen: fn(Size, Size) -> Bool) -> List<List<u32>> {
 
 // Sorts a stage by the mean position of each lot's neighbors on one side. Lots with the same
 // neighbors end up side by side, and a lot with none stays where it is. Within a family, lots that
-// follow references come last, as the references' lanes do.
+// follow a farther stage come last, as the references' lanes do.
 fn Order.sort_stage(edit self, stage: Int, neighbors: [Neighbors]) {
-  var slots = List<Int>(), moving = List<(F64, List<Int>, Size)>()
+  var slots = List<Int>(), moving = List<(F64, List<Int>, List<Int>, Size)>()
   for slot, lot in @stages[stage] {
     if neighbors[lot].lots.is_empty() { continue }
     cells = neighbors[lot].lots.map(other => @positions[other]).sorted()
+    ties = neighbors[lot].nearer.map(other => @positions[other]).sorted()
     slots.push(slot)
-    moving.push((F64(cells.sum()) / F64(cells.size), cells, lot))
+    moving.push((F64(cells.sum()) / F64(cells.size), cells, ties, lot))
   }
 
-  moving.sort_by(((mean, cells, lot)) => (@families[lot], neighbors[lot].skipped, mean, cells[..]))
-  for at, (_, _, lot) in moving {
+  moving.sort_by(
+    ((mean, cells, ties, lot)) => (
+      @families[lot],
+      neighbors[lot].skipped,
+      mean,
+      cells[..],
+      ties[..],
+    )
+  )
+  for at, (_, _, _, lot) in moving {
     @stages[stage][slots[at]] = lot
     @positions[lot] = slots[at]
   }
 }
 
-// The distance from a lot's first neighbor to its last, added up over both sides of every lot.
-fn Order.spread(self, links: Links) -> Int {
-  links.earlier.sum(side => @span_of(side.lots)) + links.later.sum(side => @span_of(side.lots))
+// Each lot's mutual neighbors, on each side. An additive has none, so it can't favor an order that
+// breaks the blocks up.
+fn lanes_in(records: Mill, links: Links) -> List<List<Size>> {
+  var lanes = List<List<Size>>()
+  for lot in records.indexes() {
+    lanes.push(links.earlier[lot].lots.filter(source => links.is_mutual(records, source, lot)))
+    lanes.push(links.later[lot].lots.filter(target => links.is_mutual(records, lot, target)))
+  }
+
+  lanes.retain(lane => lane.size > 1)
+  lanes
 }
+
+// The distance from a lane's first lot to its last, added up over every lane.
+fn Order.spread(self, lanes: [List<Size>]) -> Int { lanes.sum(lane => @span_of(lane)) }
 
 fn Order.span_of(self, lots: [Size]) -> Int {
   cells = lots.map(lot => @positions[lot])

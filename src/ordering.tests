@@ -111,7 +111,12 @@ test "eight laydowns are eight pieces, with one lot of polyester or three" (
 
   rng.shuffle(edit bales)
   rng.shuffle(edit blends)
-  expect pieces_of_blends(mill_of((bales + polyester + blends).join(" "), transfers.join(" "))) == 8
+  records = mill_of((bales + polyester + blends).join(" "), transfers.join(" "))
+  expect pieces_of_blends(records) == 8
+
+  // Within a laydown, the blends that share their polyester are together too.
+  expect pieces_in(records, "blend", blend => copy records.lots[blend].sources)
+    == if has_three and is_one_each { 24 } else { 8 }
 }
 
 // A lot that's beside the main line, in one of two stages before the blends or two before the
