@@ -545,12 +545,52 @@ test "with nothing to hold, there's no table" with scenarios {
     4 lots in 3 stages, and 2 transfers. Marked: 1 faulty, 2 good.
     Complaint: neps. Set aside: 0 other faulty lots.
     0 lots to hold. With no common suspect, others may be at risk.
+    Faulty Y1 has no recorded source.
 
     """
 
   with_records(() => {
     expect run_on("hold --complaint neps", lots, "from,to\nB1,Y2\nY1,C1\n")
       == CommandResult { stdout: expected }
+  })
+}
+
+test "the hold list names the faulty lot with no source that emptied it" with scenarios {
+  lots = "lot,stage,result\nB1,bale,\nM1,blend,\nY1,yarn,faulty\nY2,yarn,faulty\nY3,yarn,\n"
+    + "Y4,yarn,faulty\n"
+  expected = """
+    6 lots in 3 stages, and 4 transfers. Marked: 3 faulty, 0 good.
+    0 lots to hold. With no common suspect, others may be at risk.
+    Faulty Y4 has no recorded source.
+
+    """
+
+  with_records(() => {
+    expect run_on("hold", lots, "from,to\nB1,M1\nM1,Y1\nM1,Y2\nM1,Y3\n")
+      == CommandResult { stdout: expected }
+  })
+}
+
+test "faulty lots with no source are named in order, unless they were set aside" with scenarios {
+  lots = "lot,stage,result,complaint\nB1,bale,,\nY5,yarn,faulty,neps\nY1,yarn,faulty,neps\n"
+    + "Y2,yarn,faulty,neps\nY3,yarn,faulty,shade\nY4,yarn,faulty,neps\nC1,cone,,\n"
+  transfers = "from,to\nB1,Y1\nB1,Y2\nY5,C1\n"
+  expected = """
+    7 lots in 3 stages, and 3 transfers. Marked: 4 faulty, 0 good.
+    Complaint: neps. Set aside: 1 other faulty lot.
+    No common suspect. No source leads to every faulty lot. These lead to the most.
+    Faulty Y4 has no recorded source.
+    Faulty Y5 has no recorded source.
+
+    lot  stage  faulty lots  good descendants
+    B1   bale        2 of 4                 0
+
+    """
+
+  with_records(() => {
+    expect run_on("suspects --complaint neps", lots, transfers)
+      == CommandResult { stdout: expected }
+    expect not run_on("draw --complaint neps", lots, transfers).stdout.contains("recorded source")
   })
 }
 

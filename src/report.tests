@@ -12,8 +12,14 @@ test "a complaint may have no recorded source" {
   expect text(mill_of("Y:yarn:faulty", "")) == """
     1 lot in 1 stage, and 0 transfers. Marked: 1 faulty, 0 good.
     No common suspect. No source is recorded for any faulty lot.
+    Faulty Y has no recorded source.
 
     """
+}
+
+test "a lot with no source is named as it is in the tables" {
+  expect text(mill_of("عقد:yarn:faulty", ""))
+    .ends_with("Faulty عقد\u{200e} has no recorded source.\n")
 }
 
 test "without a common suspect, the nearest misses are listed as such" {
