@@ -112,6 +112,14 @@ pub fn Sample.headline(self) -> Text {
   }
 }
 
+// The lines that follow one which says that there's no common suspect.
+pub fn Sample.missing_sources(self) -> List<Text> {
+  if any lot in 0..10 { @is_suspect(lot) } { return [] }
+  @marked(:faulty)
+    .filter(lot => @transfers().all(((_, to)) => to != lot))
+    .map(lot => "Faulty L{lot} has no recorded source.")
+}
+
 // The fewest transfers from one lot to another, if it is or leads to it.
 pub fn Sample.steps(self, from: Int, to: Int) -> Int? {
   var reached: List<Int> = [from]

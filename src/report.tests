@@ -61,7 +61,7 @@ test "the report matches a slow model" (sample: Sample) {
   rows = sample.listed().map(lot => sample.table_row(lot))
   titles: List<Text> = ["", "lot stage faulty lots good descendants"]
   expect lines[2..].map(line => single_spaced(line))
-    == if rows.is_empty() { [] } else { titles + rows }
+    == sample.missing_sources() + if rows.is_empty() { [] } else { titles + rows }
 }
 
 test "a complaint's line follows the summary, and the rest is as if the others were blank" (
@@ -119,5 +119,5 @@ test "the hold list matches a slow model" (season: Season) {
   lines = listed.lines().map(line => single_spaced(line))
   titles: List<Text> = ["", "lot stage because of steps"]
   expect lines[..3] == opening(season.mill()) + [count]
-  expect lines[3..] == if rows.is_empty() { [] } else { titles + rows }
+  expect lines[3..] == sample.missing_sources() + if rows.is_empty() { [] } else { titles + rows }
 }
