@@ -88,6 +88,13 @@ The reason is a faulty lot if possible, and else the suspect with the fewest goo
 steps are the fewest transfers from it. Rows with a faulty reason come first, and the rest go by their
 reason's good descendants, fewest first. Ties go by latest stage, then fewest steps, then name.
 
+A lot that's marked faulty before its transfers are entered can clear every suspect, and empty this
+list. So whenever there's no common suspect, `hold` and `suspects` name each faulty lot that nothing
+went into, in order of name, and leave out any that were set aside:
+
+    0 lots to hold. With no common suspect, others may be at risk.
+    Faulty Y4 has no recorded source.
+
 ## Following one complaint
 
 Every command takes `--complaint NAME`. The lots file then needs a column `complaint`, with one name
@@ -133,6 +140,8 @@ Proved:
   good descendants, then latest stage, then name, and its headline counts them. If there's none, the
   headline says so, and the list has just the near misses: the sources that account for the most
   faulty lots.
+- **Missing sources** (src/report.stet). If there's no common suspect, each faulty lot that nothing
+  went into is picked out once, in order of name, and no other lot is. If there's one, none is.
 - **The lots to hold** (src/holds.stet). Each unmarked lot that's a common suspect, or that a common
   suspect or a faulty lot leads to, is listed once, and no other lot is. Its reason and its steps are
   as described above. Among equally good reasons, it gets the nearest, and then the first by name.

@@ -142,10 +142,44 @@ fn in_columns(rows: [[Text; 4]], first_number: Int) -> Text {
   text
 }
 
+// With no common suspect, the faulty lots that nothing went into. One whose transfers haven't been
+// entered yet is enough to clear every suspect.
+fn unsourced(records: Mill, found: [Finding]) -> List<Size> {
+  proved require tracing.are_findings(found, records.lots)
+
+  spec lots = records.lots
+  spec has_suspect = any lot in 0..lots.size { tracing.is_common_source(lots, lot) }
+  claim tracing.lists_once(result, lots.size, lot => {
+    not has_suspect
+      and lots.get(lot) is some(own)
+      and own.mark == :faulty
+      and own.sources.is_empty()
+  })
+
+  claim every i in 1..result.size { lots[result[i - 1]].name <= lots[result[i]].name }
+
+  if found.any(lot => lot.is_suspect) { return [] }
+  records.indexes()
+    .filter(lot => records.lots[lot].mark == :faulty and records.lots[lot].sources.is_empty())
+    .sorted_by(lot => records.lots[lot].name[..])
+}
+
+// The lines above either list's table.
+fn heading(records: Mill, found: [Finding], conclusion: Str) -> Text {
+  proved require tracing.are_findings(found, records.lots)
+
+  var lines = "{opening(records).join("\n")}\n{conclusion}\n"
+  for lot in unsourced(records, found) {
+    lines.add("Faulty {direction.closed(records.lots[lot].name)} has no recorded source.\n")
+  }
+
+  lines
+}
+
 pub fn text(records: Mill) -> Text {
   found = tracing.findings(records)
   Verdict { headline, advice, lots } = verdict(records, found)
-  above = "{opening(records).join("\n")}\n{headline}. {advice}\n"
+  above = heading(records, found, "{headline}. {advice}")
   if lots.is_empty() { above } else { "{above}\n{lot_table(records, found, lots)}" }
 }
 
@@ -156,6 +190,6 @@ pub fn hold_list(records: Mill) -> Text {
   held = holds.to_hold(records, found)
   has_suspect = found.any(lot => lot.is_suspect)
   warning = if has_suspect { "" } else { " With no common suspect, others may be at risk." }
-  above = "{opening(records).join("\n")}\n{held.size.with_noun("lot", "lots")} to hold.{warning}\n"
+  above = heading(records, found, "{held.size.with_noun("lot", "lots")} to hold.{warning}")
   if held.is_empty() { above } else { "{above}\n{hold_table(records, found, held)}" }
 }
