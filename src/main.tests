@@ -707,6 +707,35 @@ test "a blank cell doesn't mean a lot that has no tag" with scenarios {
   })
 }
 
+test "a lot with no visible name is refused" with scenarios {
+  lots = "lot,stage,result\nB1,bale,\n\u{200b},bale,\nY1,yarn,faulty\n"
+  with_records(() => {
+    expect run_on("suspects", lots, "from,to\nB1,Y1\n\u{200b},Y1\n")
+      == refusal(1, "lots.csv: line 3: \"lot\" is blank")
+  })
+}
+
+test "an invisible cell is no tag and no result" with scenarios {
+  lots = "lot,stage,result,tag\nB1,bale,,\u{200b}\nB2,bale,\u{2060},0412\n"
+    + "Y1,yarn,faulty,\u{200b} \u{ad}\n"
+  expected = """
+    3 lots in 2 stages, and 2 transfers. Marked: 1 faulty, 0 good.
+    2 common suspects. Each leads to every faulty lot. The fewer good descendants, the likelier.
+
+    lot  stage  faulty lots  good descendants
+    B1   bale        1 of 1                 0
+    B2   bale        1 of 1                 0
+
+    """
+
+  with_records(() => {
+    expect run_on("suspects --tags", lots, "from,to\nB1,Y1\n0412,Y1\n")
+      == CommandResult { stdout: expected }
+    expect run_on("suspects --tags", lots, "from,to\n\u{200b},Y1\n")
+      == refusal(1, "transfers.csv: line 2: \"from\" is blank")
+  })
+}
+
 test "a name or a tag that could mean two lots is refused with its line" with scenarios {
   (row, message) = each(
     ("B4,bale,,0412-7731", "\"0412-7731\" is, or looks like, the tag of the lot \"B2\""),
