@@ -13,3 +13,8 @@ pub fn appearance(name: Str) -> Text {
   // These come last, since an invisible character may stand outside a space, or before an accent.
   unicode.nfc(visible.trim())
 }
+
+// Whether a reader would see nothing at all.
+pub fn looks_blank(text: Str) -> Bool {
+  text.chars.all(c => c.is_space() or unicode.is_default_ignorable(c))
+}

@@ -96,6 +96,26 @@ test "no invisible character and no kind of space makes a second lot" {
   }
 }
 
+test "no invisible character and no kind of space is a name by itself" {
+  var unseen = spaces.char_list()
+  for (low, high) in ignorable_ranges {
+    for code in low..=high {
+      unseen.push(Char.of(u32(code)) else panic("it's a character"))
+    }
+  }
+
+  for c in unseen {
+    expect records.read(lots_called("B", "\u{ad}{c}\u{ad}"), "from,to\n") fails BadRecord(bad)
+      and bad.line == 4
+      and bad.problem == if c.is_unsafe_to_print() { :unprintable("lot") } else { :blank("lot") }
+  }
+}
+
+test "a row of just a mark of direction isn't empty" {
+  expect records.read(lots_called("B", "M"), "from,to\n\u{200e},\n") fails BadRecord(bad)
+    and bad == BadRecord { file: :transfers, line: 2, problem: :unprintable("from") }
+}
+
 test "a transfer has to give a name exactly as it's listed" {
   name = each("Per\u{fa} 1\u{200b}", "Peru\u{301} 1", "Per\u{fa}\u{a0}1")
   expect records.read(lots_called("Per\u{fa} 1", "M"), "from,to\n{name},Y\n") fails BadRecord(bad)

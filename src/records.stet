@@ -2,7 +2,7 @@
 import csv
 import unicode
 import ./mill { Complaint, Lot, Mark, Mill }
-import ./names { appearance }
+import ./names { appearance, looks_blank }
 import ./rows
 
 pub type File = lots | transfers
@@ -73,6 +73,10 @@ type Ledger {
     any tag, _ in @tags { appearance(tag) == seen }
   }
 
+  // Each label can be seen.
+  claim every lot in @lots { not looks_blank(lot.name) }
+  claim every tag, _ in @tags { not looks_blank(tag) }
+
   // No label could mean two lots, even to a reader.
   claim every tag, owner in @tags {
     (every index, lot in @lots { index == owner or appearance(lot.name) != appearance(tag) })
@@ -95,6 +99,8 @@ spec fn Ledger.has_label_like(self, label: Str) -> Bool {
 // Adds the lot just as it's given, unless its name or its tag is an earlier lot's label, or looks
 // like one.
 fn Ledger.add_lot(edit self, name: Str, stage_name: Str, mark: Mark, tag: Str?) {
+  proved require not looks_blank(name) and not looks_blank(stage_name)
+  proved require if tag is some(label) { not looks_blank(label) }
   claim fails
     == ((old self).has_label_like(name)
       or (tag is some(label) and (old self).has_label_like(label)))
@@ -206,6 +212,9 @@ pub fn read(
   // A name in the picture or the report can only mean one lot.
   claim if succeeds { result.lots.all_distinct(lot => lot.name) }
   claim if succeeds { result.lots.all_distinct(lot => appearance(lot.name)) }
+  claim if succeeds {
+    every lot in result.lots { not looks_blank(lot.name) }
+  }
 
   var columns: List<Str> = ["lot", "stage", "result"]
   if complaint is not none { columns.push("complaint") }

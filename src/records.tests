@@ -238,7 +238,7 @@ fn Sheet.styled(self, cell: Str, style: Style) -> Text {
   "{style.before.text}{quote}{cell}{quote}{style.after.text}".replace(@separator(), "")
 }
 
-type Answer = accepted(Mill) | refused(BadRecord)
+type Answer = accepted(Mill) | refused(BadRecord) | no_complaint
 
 fn Sheet.answer_to(self, cells: [List<Text>]) -> Answer {
   :accepted(@read_as(@typed(cells)) catch BadRecord(bad) { return :refused(bad) })
@@ -527,6 +527,57 @@ test "a bad column of tags is refused just if tags are read" {
 
   expect read_tagged(lots) fails BadRecord(bad) and bad == BadRecord { file: :lots, line, problem }
   expect read(lots, "from,to\n").lots[0].name == "A"
+}
+
+table Unseen       | text: Str {
+  zero_width_space | "\u{200b}"
+  soft_hyphen      | "\u{ad}"
+  hangul_filler    | "\u{3164}"
+  tag              | "\u{e0041}"
+  space            | " "
+  no_break         | "\u{a0}"
+}
+
+// Every column is read. One cell is emptied, or its whole row, and then each empty cell gets
+// `blank`.
+fn answer_with(blank: Str, season: Season, file: File, row: Int, column: Int?) -> Answer {
+  var lots = csv.rows(season.lots_csv(), ',')
+  for number, edit cells in lots {
+    cells.push(if number == 0 { "tag" } else { "" })
+  }
+
+  var transfers = csv.rows(csv_of(season.sample.transfers()), ',')
+  edit sheet = if file == :lots { lots } else { transfers }
+  edit emptied = sheet[row % sheet.size]
+  for at in 0..emptied.size {
+    if column is none or column.map(n => n % emptied.size) == at { emptied[at] = "" }
+  }
+
+  texts = [lots, transfers].map(rows => {
+    rows
+      .map(cells => cells.map(cell => if cell == "" { blank } else { cell[..] }).join(","))
+      .join("\n")
+  })
+
+  :accepted(read(texts[0], texts[1], complaint: "neps", has_tags: true) catch e {
+    return match e {
+      BadRecord(bad) => :refused(bad)
+      UnknownComplaint(_) => :no_complaint
+      Loop(_) => panic("a sample has no loop")
+    }
+  })
+}
+
+test "a cell of just invisible characters and spaces is read as an empty one" (
+  season: Season,
+  file: File,
+  row: Number,
+  column: Number?,
+  parts: [Unseen; 3],
+) {
+  unseen = parts.map(part => part.text).join("")
+  expect answer_with(unseen, season, file, row, column)
+    == answer_with("", season, file, row, column)
 }
 
 // These are few, so that they often clash. The last only looks like the first.
