@@ -10,10 +10,6 @@
 - **What if the same transfer is recorded twice,** as for two deliveries? Both rows share one cell.
 - **What if material goes back a stage, or stays in its stage,** as reused waste and rework do? It
   gets a reference cell, like material that skipped a stage.
-- **What if two lots have one tag, or a tag is another lot's name?** A transfer that gave it could
-  mean either. So with `--tags` the lots file is refused, at the later lot's line, even if no transfer
-  gives it. The same goes for those that only look alike. A tag that's reused, as a pallet's might be,
-  has to be blanked on all but one lot.
 
 ## Rules that must always hold
 1. Each transfer that I recorded between two lots in the picture is exactly one cell, and no cell
@@ -38,6 +34,7 @@
 15. No name or tag that's accepted could mean two lots.
 16. Tabs that don't separate cells never change the answer.
 17. No complaint that I ask for is ignored.
+18. No accepted name or tag is just invisible characters and spaces.
 
 ## Other rules
 - Any lot may be marked, in any stage. A lot that's marked good can still be a suspect, and isn't
@@ -50,8 +47,8 @@
   don't separate cells. Other text outside the quotes is refused, as is a quote in an unquoted cell.
 - Tabs lose even in a file that they were meant to separate, if a column's name is a list with every
   needed name in it, such as `moved by, from, to`. Its rows are then refused or misread.
-- Empty rows are skipped, whatever their width, and the first other row is the header. Case matters
-  in the names of lots and stages, but not in headers or results.
+- Rows of blank cells are skipped, whatever their width, and the first other row is the header. Case
+  matters in the names of lots and stages, but not in headers or results.
 - These are refused: no lots, a lot that's listed twice, a blank name, a name with a control
   character, an unknown result, a transfer that gives an unlisted name or tag, a row that isn't as
   wide as the header, a needed column that's missing or repeated, and a loop of transfers.
@@ -91,6 +88,7 @@
   doesn't say that it's faulty.
 - In a complaint's picture, a transfer's cell is square if the stages that it skipped aren't drawn.
 - With `--tags`, the column `tag` is a needed one, so a control character in any of its cells is
-  refused. A lot's tag may be its own name.
+  refused. A lot's tag may be its own name. Tags that clash are refused at the later lot's line, so
+  one that's reused, as a pallet's might be, has to be blanked on all but one lot.
 - A transfer that's recorded once by name and once by tag is one transfer, and one from a lot's name
   to its own tag is a loop.

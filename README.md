@@ -38,6 +38,9 @@ If the header has every needed name under two of those three, as `from;to;moved 
 the separator is guessed. A wrong guess can get good records refused, **or misread with no warning**,
 so rename such a column.
 
+A cell with nothing but invisible characters and spaces is blank. So it's refused as a lot, a stage, a
+`from` or a `to`, and otherwise means no result, tag or complaint. Control characters are refused.
+
 A quoted cell may run over several lines. But so does a ditto mark (`"`), which would swallow the
 rows below it. So the records are refused if a line that begins inside a cell holds at least as many
 separators as a row needs, in quotes or not. A real note with such a line is refused too.
@@ -130,7 +133,8 @@ Proved:
   add nothing, and change no lot's name, stage or mark.
 - **Names and tags** (src/records.stet). A lot is refused if its name or tag is, or looks like, an
   earlier lot's name or tag. A transfer is refused if it gives one that isn't listed. No others are
-  refused for those reasons. A transfer finds the same lot by its tag as by its name.
+  refused for those reasons. A transfer finds the same lot by its tag as by its name. No name or tag
+  that's accepted is just invisible characters and spaces.
 - **The complaint** (src/records.stet). Just the lots with the chosen complaint count as faulty, and
   no good mark changes. A lot that has the complaint but isn't marked faulty is refused.
 - **The suspects** (src/tracing.stet). Each suspect leads to every faulty lot other than itself.
@@ -165,7 +169,7 @@ Only tested, mostly by comparing generated mills with a slow model:
 - Reading the options and the files: choosing the separator, splitting the rows, finding the columns,
   reading `good` and `faulty`, and passing each row on. That includes the rules above for quotes,
   spaces and tabs. REVIEWS.md has some odd files that are misread without a refusal.
-- Which names look alike, the other refusals, their messages and lines, and the order of the stages.
+- Which names look alike or blank, the other refusals, their messages and lines, and the order of the stages.
 - That choosing a complaint gives the same suspects and counts as blanking the other faulty marks,
   the numbers in the lines below the summary, and which stages a complaint's picture has.
 - That whole files of tags get the same lists, picture and message about a loop as names do, that a

@@ -351,11 +351,14 @@ fn header_in(text: Str, separator: csv.Separator) -> List<Text> {
   next_as_header(edit reader) catch _ { [] }
 }
 
+// A cell that looks blank is returned as an empty one.
 fn cell_in(row: Row, column: Str) -> Text {
+  claim if succeeds { result.is_empty() or not looks_blank(result) }
+
   at = row.header.find_where(name => name == column) else panic("each_row found the column")
   cell = unicode.trim(row.cells[at])
   if cell.chars.any(c => c.is_unsafe_to_print()) { fail Problem.unprintable(column) }
-  cell
+  if looks_blank(cell) { "" } else { cell }
 }
 
 fn name_in(row: Row, column: Str) -> Text {

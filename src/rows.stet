@@ -2,6 +2,7 @@
 // and only knows ASCII spaces, so it can't apply the rules for records that are typed by hand.
 import csv
 import scan
+import ./names { looks_blank }
 
 // `cells` is the current row, and `line` is where it starts. `input_line` is where `input` is now.
 pub type Reader {
@@ -35,10 +36,16 @@ pub fn Reader.next(edit self) -> Bool {
     @line = @input_line
     @cells.clear()
     while @read_cell() {}
-    if not @cells.all(cell => cell.is_blank()) { return true }
+    if not @cells.all(cell => is_empty(cell)) { return true }
   }
 
   false
+}
+
+// A mark of direction is invisible too, but it's a control character, so its row is read and
+// refused.
+fn is_empty(cell: Str) -> Bool {
+  looks_blank(cell) and not cell.chars.any(c => c.is_unsafe_to_print() and not c.is_space())
 }
 
 // Adds a cell to the row, and returns whether another follows it.
