@@ -580,6 +580,12 @@ test "a cell of just invisible characters and spaces is read as an empty one" (
     == answer_with("", season, file, row, column)
 }
 
+test "a row that only looks empty doesn't sway the guess between two separators" {
+  empty = each(Unseen.all).text
+  transfers = "{empty}\nfrom;to;by, from, to\n{empty}\n{empty}\nB;Y;\n"
+  expect transfers_of(read(two_lots, transfers)) == ["B>Y"]
+}
+
 // These are few, so that they often clash. The last only looks like the first.
 table Label | text: Str   | seen: Str {
   seven     | "7"         | "7"
