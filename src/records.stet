@@ -326,10 +326,13 @@ fn separator_in(text: Str, columns: [Str]) -> csv.Separator {
   if most == columns.size and best.size > 1 { best.retain(separator => separator != '\t') }
   if best is [only] { return only }
 
-  // Padding would sway the guess, as it doesn't see a quoted cell that follows a space.
+  // What can't be seen would sway the guess, which misses a quoted cell that follows a space, and
+  // counts a row that only looks empty.
   keeps_tabs = best.has('\t')
   unspaced = unicode
-    .split_where(text, c => rows.is_padding(c) and not (keeps_tabs and c == '\t'))
+    .split_where(text, c => {
+      if c == '\t' { not keeps_tabs } else { rows.is_padding(c) or unicode.is_default_ignorable(c) }
+    })
     .list()
     .join("")
   guess = csv.guess_separator(unspaced)

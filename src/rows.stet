@@ -42,8 +42,7 @@ pub fn Reader.next(edit self) -> Bool {
   false
 }
 
-// A mark of direction is invisible too, but it's a control character, so its row is read and
-// refused.
+// A mark of direction is invisible too, but it's a control character, so its row isn't skipped.
 fn is_empty(cell: Str) -> Bool {
   looks_blank(cell) and not cell.chars.any(c => c.is_unsafe_to_print() and not c.is_space())
 }
