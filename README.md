@@ -145,7 +145,8 @@ Proved:
   headline says so, and the list has just the near misses: the sources that account for the most
   faulty lots.
 - **Missing sources** (src/report.stet). If there's no common suspect, each faulty lot that nothing
-  went into is picked out once, in order of name, and no other lot is. If there's one, none is.
+  went into is picked out once, in order of name, and no other lot is. If there's a common suspect,
+  none is picked out.
 - **The lots to hold** (src/holds.stet). Each unmarked lot that's a common suspect, or that a common
   suspect or a faulty lot leads to, is listed once, and no other lot is. Its reason and its steps are
   as described above. Among equally good reasons, it gets the nearest, and then the first by name.
@@ -169,7 +170,8 @@ Only tested, mostly by comparing generated mills with a slow model:
 - Reading the options and the files: choosing the separator, splitting the rows, finding the columns,
   reading `good` and `faulty`, and passing each row on. That includes the rules above for quotes,
   spaces and tabs. REVIEWS.md has some odd files that are misread without a refusal.
-- Which names look alike or blank, the other refusals, their messages and lines, and the order of the stages.
+- Which names look alike or blank, the other refusals, their messages and lines, and the order of the
+  stages.
 - That choosing a complaint gives the same suspects and counts as blanking the other faulty marks,
   the numbers in the lines below the summary, and which stages a complaint's picture has.
 - That whole files of tags get the same lists, picture and message about a loop as names do, that a
