@@ -51,6 +51,39 @@ test "the suspects are listed, likeliest first" with scenarios {
   })
 }
 
+test "a ring yarn and a rotor yarn have their suspects in common" with scenarios {
+  var lots = "lot,stage,result\n", transfers = "from,to\n"
+  for n in 1..=14 { lots.add("B{n},bale,\n") }
+  for n, result in ["", "", "good", "faulty", "", "good"] {
+    lots.add("M{n + 1},blend,\nS{n + 1},sliver,\nR{n + 1},roving,\nY{n + 1},yarn,{result}\n")
+  }
+
+  for n in 1..=6 {
+    for bale in 2 * n - 1..=2 * n + 2 { transfers.add("B{bale},M{n}\n") }
+    transfers.add("M{n},S{n}\nS{n},R{n}\nR{n},Y{n}\n")
+    if n < 6 { transfers.add("R{n + 1},Y{n}\n") }
+  }
+
+  expected = """
+    39 lots in 5 stages, and 49 transfers. Marked: 2 faulty, 2 good.
+    6 common suspects. Each leads to every faulty lot. The fewer good descendants, the likelier.
+
+    lot  stage   faulty lots  good descendants
+    S5   sliver       2 of 2                 0
+    M5   blend        2 of 2                 0
+    B10  bale         2 of 2                 1
+    B11  bale         2 of 2                 1
+    B12  bale         2 of 2                 1
+    B9   bale         2 of 2                 1
+
+    """
+
+  with_records(() => {
+    expect run_on("suspects", "{lots}O1,yarn,faulty\n", "{transfers}S5,O1\nS6,O1\n")
+      == CommandResult { stdout: expected }
+  })
+}
+
 test "a refusal says where the mistake is" with scenarios {
   with_records(() => {
     write_file("typo.csv", "from,to\nB1,M9\n")

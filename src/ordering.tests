@@ -73,7 +73,6 @@ test "rotor yarns, which skip the roving, gather into blocks too" {
 }
 
 // How many runs of equal keys the lots of a stage are drawn in.
-// in.
 fn pieces_in<K: Equal + Copy>(records: Mill, stage: Str, key: fn(Size) -> K) -> Int {
   position = ranks(records)
   lots = records.indexes().filter(lot => records.stages[records.lots[lot].stage] == stage)
@@ -160,6 +159,110 @@ test "one dyed lot doesn't scatter the example's bales" {
   dyed = read("{example_lots}D1,dye,\n", "{example_transfers}BA-102,D1\nD1,BL-25\n", stages)
   blends = dyed.lots.filter(lot => stages[lot.stage] == "blend")
   expect pieces_in(dyed, "bale", bale => blends.map(blend => blend.sources.has(bale))) == 11
+}
+
+// A season's lots, such as "B1", and its transfers, such as "B1>M1".
+data Spinning { lots: List<Text> = [], transfers: List<Text> = [] }
+
+// Y is for ring yarn, and O for rotor yarn, which skips the roving.
+table stage_for(letter: Str) -> Str {
+  "B"  => "bale"
+  "M"  => "blend"
+  "S"  => "sliver"
+  "R"  => "roving"
+  else => "yarn"
+}
+
+fn Spinning.add(edit self, name: Str, sources: [Text]) {
+  @lots.push(name)
+  for source in sources { @transfers.push("{source}>{name}") }
+}
+
+fn Spinning.mill(self) -> Mill {
+  read(
+    "lot,stage,result\n" + @lots.map(lot => "{lot},{stage_for(lot[..1])},\n").join(""),
+    "from,to\n" + @transfers.join("\n").replace(">", ","),
+    ["bale", "blend", "sliver", "roving", "yarn"],
+  )
+}
+
+fn names(letter: Str, first: Int, last: Int) -> List<Text> {
+  List.filled_by(last - first + 1, n => "{letter}{first + n}")
+}
+
+// Each blend shares half of its bales with the next. Each sliver makes a roving, and each ring yarn
+// is spun from a roving and the next.
+fn ring_season(blends: Int, bales_each: Int = 4, slivers_each: Int = 1) -> Spinning {
+  var season = Spinning {}
+  (step, slivers) = (bales_each / 2, blends * slivers_each)
+  for bale in names("B", 1, (blends + 1) * step) { season.add(bale, []) }
+  for n in 1..=blends {
+    season.add("M{n}", names("B", (n - 1) * step + 1, (n + 1) * step))
+  }
+
+  for n in 1..=slivers { season.add("S{n}", ["M{n.ceil_div(slivers_each)}"]) }
+
+  for n in 1..=slivers { season.add("R{n}", ["S{n}"]) }
+  for n in 1..=slivers { season.add("Y{n}", names("R", n, min(n + 1, slivers))) }
+
+  season
+}
+
+// Whether the blends run in order of number, up or down, and bales that went into the same blends
+// are side by side.
+fn is_one_band(records: Mill) -> Bool {
+  position = ranks(records)
+  drawn = records.indexes().sorted_by(lot => position[lot])
+  blends = drawn.map(lot => records.lots[lot]).filter(lot => lot.name.starts_with("M"))
+  bales = drawn.filter(lot => records.lots[lot].name.starts_with("B"))
+  var used_in = bales.map(bale => blends.map(blend => blend.sources.has(bale)))
+  used_in.dedup()
+  numbered = names("M", 1, blends.size)
+  listed = blends.map(blend => copy blend.name)
+  (listed == numbered or listed == numbered.reversed()) and Set.of(used_in).size == used_in.size
+}
+
+test "one rotor yarn doesn't fold a season's blends" {
+  blends = each(6, 30)
+  var season = ring_season(blends)
+  season.add("O1", names("S", blends - 1, blends))
+  expect is_one_band(season.mill())
+}
+
+test "nor do six rotor yarns, from one sliver or two" {
+  var season = ring_season(12)
+  for n, (first, last) in [(11, 12), (3, 3), (11, 11), (9, 9), (7, 7), (9, 10)] {
+    season.add("O{n + 1}", names("S", first, last))
+  }
+
+  expect is_one_band(season.mill())
+}
+
+test "nor do two, in a shuffled season with two slivers for each blend" {
+  lots = """
+    B32 B19 B33 B39 B23 B7 Y2 B18 B13 B29 B35 B37 B20 S2 Y5 B31 B40 B16 B38 B27 B46 B1 B34 R6 R2 S6
+    B8 Y7 M1 O1 B12 B3 Y4 B47 B10 B9 B44 B36 S4 B30 B14 R7 B26 B21 B45 B17 B28 B24 B15 B4 R5 B11 R1
+    B2 Y1 R4 S7 B43 S1 B49 S5 S8 S3 B6 B50 Y3 M4 R3 B41 O2 R8 B42 Y6 B22 M3 B5 M2 Y8 B25 B48
+    """
+
+  transfers = """
+    B20>M2 B42>M4 B15>M2 B36>M3 S2>O1 S2>R2 B16>M1 B40>M4 B36>M4 R7>Y7 S4>R4 B34>M4 B39>M4 M1>S2
+    B12>M1 B49>M4 R8>Y8 R1>Y1 S3>R3 B47>M4 B41>M4 B15>M1 R3>Y2 S7>R7 S1>R1 M2>S3 B48>M4 B33>M3
+    B23>M2 B39>M3 B25>M2 B18>M1 B40>M3 B38>M4 B29>M2 B28>M2 B44>M4 B23>M3 B7>M1 B29>M3 B11>M2 M4>S7
+    B2>M1 R5>Y4 B45>M4 S8>R8 B26>M3 R2>Y2 B27>M3 M4>S8 B31>M4 B37>M3 B3>M1 B22>M2 S6>R6 B21>M3
+    B31>M3 B19>M2 B1>M1 M3>S6 B43>M4 B17>M1 R7>Y6 B20>M1 B30>M2 B12>M2 B32>M4 M1>S1 B28>M3 B8>M1
+    M2>S4 B35>M3 B5>M1 S5>O2 B30>M3 B6>M1 B32>M3 B4>M1 B27>M2 B26>M2 B37>M4 B16>M2 R3>Y3 M3>S5
+    B24>M2 B13>M2 B33>M4 B50>M4 S1>O1 B24>M3 R6>Y5 B19>M1 B14>M1 B25>M3 B35>M4 R2>Y1 B14>M2 R8>Y7
+    B9>M1 S6>O2 B22>M3 S5>R5 B17>M2 R4>Y4 B21>M2 B46>M4 B38>M3 B11>M1 B18>M2 R5>Y5 B10>M1 B34>M3
+    R6>Y6 R4>Y3 B13>M1
+    """
+
+  season = Spinning {
+    lots: lots.words().map(lot => "{lot}"),
+    transfers: transfers.words().map(transfer => "{transfer}"),
+  }
+
+  expect is_one_band(season.mill())
 }
 
 test "a mill with no references keeps its order" {
