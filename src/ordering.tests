@@ -167,6 +167,8 @@ data Spinning { lots: List<Text> = [], transfers: List<Text> = [] }
 // Y is for ring yarn, and O for rotor yarn, which skips the roving.
 table stage_for(letter: Str) -> Str {
   "B"  => "bale"
+  "D"  => "dye"
+  "P"  => "polyester"
   "M"  => "blend"
   "S"  => "sliver"
   "R"  => "roving"
@@ -182,7 +184,7 @@ fn Spinning.mill(self) -> Mill {
   read(
     "lot,stage,result\n" + @lots.map(lot => "{lot},{stage_for(lot[..1])},\n").join(""),
     "from,to\n" + @transfers.join("\n").replace(">", ","),
-    ["bale", "blend", "sliver", "roving", "yarn"],
+    ["bale", "dye", "polyester", "blend", "sliver", "roving", "yarn"],
   )
 }
 
@@ -190,21 +192,27 @@ fn names(letter: Str, first: Int, last: Int) -> List<Text> {
   List.filled_by(last - first + 1, n => "{letter}{first + n}")
 }
 
-// Each blend shares half of its bales with the next. Each sliver makes a roving, and each ring yarn
-// is spun from a roving and the next.
-fn ring_season(blends: Int, bales_each: Int = 4, slivers_each: Int = 1) -> Spinning {
+// Each blend takes `step` new bales, and shares the rest with the blend before it.
+fn slivers_of_band(blends: Int, bales_each: Int, step: Int, slivers_each: Int) -> Spinning {
   var season = Spinning {}
-  (step, slivers) = (bales_each / 2, blends * slivers_each)
-  for bale in names("B", 1, (blends + 1) * step) { season.add(bale, []) }
-  for n in 1..=blends {
-    season.add("M{n}", names("B", (n - 1) * step + 1, (n + 1) * step))
+  for bale in names("B", 1, (blends - 1) * step + bales_each) { season.add(bale, []) }
+  for n in 0..blends {
+    season.add("M{n + 1}", names("B", n * step + 1, n * step + bales_each))
   }
 
-  for n in 1..=slivers { season.add("S{n}", ["M{n.ceil_div(slivers_each)}"]) }
+  for n in 1..=blends * slivers_each { season.add("S{n}", ["M{n.ceil_div(slivers_each)}"]) }
+  season
+}
 
-  for n in 1..=slivers { season.add("R{n}", ["S{n}"]) }
-  for n in 1..=slivers { season.add("Y{n}", names("R", n, min(n + 1, slivers))) }
+// Each sliver makes a roving, and each ring yarn is spun from a roving and the next.
+fn Spinning.add_ring_yarns(edit self, slivers: [Text]) {
+  for n, sliver in slivers { @add("R{n + 1}", [copy sliver]) }
+  for n in 1..=slivers.size { @add("Y{n}", names("R", n, min(n + 1, slivers.size))) }
+}
 
+fn ring_season(blends: Int) -> Spinning {
+  var season = slivers_of_band(blends, 4, 2, 1)
+  season.add_ring_yarns(names("S", 1, blends))
   season
 }
 
@@ -263,6 +271,108 @@ test "nor do two, in a shuffled season with two slivers for each blend" {
   }
 
   expect is_one_band(season.mill())
+}
+
+fn Spinning.shuffle(edit self, edit rng: random.Rng) {
+  rng.shuffle(edit @lots)
+  rng.shuffle(edit @transfers)
+}
+
+type Blends = Int where 4 <= it <= 30
+type Few = Int where 1 <= it <= 4
+
+// A rotor yarn is spun from any two slivers, or from one twice. They may make no roving.
+data RotorYarn { slivers: [u8; 2], is_their_only_use: Bool }
+
+test "a band is whole whichever slivers skip the roving, with polyester and dye or without" (
+  blends: Blends,
+  bales_shared: Few,
+  slivers_each: Few,
+  rotor_yarns: List<RotorYarn>,
+  has_polyester: Bool,
+  dyed: (u8, u8)?,
+  shuffled_by: u64?,
+) {
+  var season = slivers_of_band(blends, 2 * bales_shared, bales_shared, slivers_each)
+  var for_rings = names("S", 1, blends * slivers_each)
+  for n, yarn in rotor_yarns {
+    slivers = yarn.slivers.map(pick => "S{Int(pick) % (blends * slivers_each) + 1}")
+    season.add("O{n}", slivers)
+
+    // S1 always makes a roving, so the mill spins both kinds.
+    if yarn.is_their_only_use {
+      for_rings.retain(sliver => sliver == "S1" or not slivers.has(sliver))
+    }
+  }
+
+  season.add_ring_yarns(for_rings)
+  if has_polyester {
+    season.add("P1", [])
+    for blend in names("M", 1, blends) { season.transfers.push("P1>{blend}") }
+  }
+
+  if dyed is some((bale, blend)) {
+    season.add("D1", ["B{Int(bale) % ((blends + 1) * bales_shared) + 1}"])
+    season.transfers.push("D1>M{Int(blend) % blends + 1}")
+  }
+
+  if shuffled_by is some(seed) {
+    var rng = random.new(seed)
+    season.shuffle(edit rng)
+  }
+
+  expect is_one_band(season.mill())
+}
+
+// A bale may be in three blends or more here, which now and then misleads the order in any mill.
+test "at most 3 of 1,000 seasons with ring and rotor yarn aren't whole" {
+  set_time_limit(120s)
+  var rng = random.new(1), broken = 0
+  for number in 0..1000 {
+    (blends, step, slivers_each) = (4 + rng.below(27), 1 + rng.below(4), 1 + rng.below(4))
+    slivers = blends * slivers_each
+    var season = slivers_of_band(blends, step + 1 + rng.below(2 * step), step, slivers_each)
+    season.add_ring_yarns(names("S", 1, slivers))
+    for n in 0..=rng.below(if number % 3 == 0 { 2 * slivers } else { 4 }) {
+      first = 1 + rng.below(slivers)
+      season.add("O{n}", names("S", first, min(first + rng.below(2), slivers)))
+    }
+
+    if number % 2 == 1 { season.shuffle(edit rng) }
+    if not is_one_band(season.mill()) { broken += 1 }
+  }
+
+  expect broken <= 3
+}
+
+test "rotor yarns make a band of their own, if the blends share no bales" (seed: u64) {
+  var season = slivers_of_band(8, 2, 2, 1), rng = random.new(seed)
+  for n in 1..=8 {
+    season.add("R{n}", ["S{n}"])
+    season.add("Y{n}", ["R{n}"])
+    season.add("O{n}", names("S", n, min(n + 1, 8)))
+  }
+
+  season.shuffle(edit rng)
+  expect is_one_band(season.mill())
+}
+
+test "slivers drawn from two laydowns put them in order, with polyester between" (seed: u64) {
+  var rng = random.new(seed), transfers = List<Text>()
+  var bales = names("B", 0, 11).map(bale => "{bale}:bale")
+  var blends = names("M", 0, 11).map(blend => "{blend}:blend")
+  slivers = names("S", 0, 10).map(sliver => "{sliver}:sliver")
+  for n in 0..12 { transfers.push("B{n / 2 * 2}>M{n} B{n / 2 * 2 + 1}>M{n}") }
+  for n in 0..11 { transfers.push("M{n}>S{n} M{n + 1}>S{n} P>S{n}") }
+  rng.shuffle(edit bales)
+  rng.shuffle(edit blends)
+  lots = "{(bales + blends).join(" ")} P:polyester {slivers.join(" ")}"
+  records = mill_of(lots, transfers.join(" "))
+  position = ranks(records)
+  for lot in records.lots {
+    made_from = lot.sources.filter(source => records.lots[source].name != "P")
+    expect is_run(made_from.map(source => position[source]))
+  }
 }
 
 test "a mill with no references keeps its order" {
