@@ -72,6 +72,9 @@
   whose transfers to its own stage make the most blocks, even if they're references. The same goes
   for the lots that it went into. Nearer stages break ties, and material that goes back only counts
   for a lot that has no other source.
+- Where a band of blends that share bales goes on by two routes, as slivers do into rovings and rotor
+  yarn, that stage keeps the order of its sources. What its lots went into only orders those with the
+  same sources, by the nearest stage.
 - With `--complaint`, the column `complaint` is a needed one, so a control character in any of its
   cells is refused. Only the chosen complaint's lots have to be marked faulty.
 - Any option but `--complaint` may be given again, and the last one counts.

@@ -184,9 +184,16 @@ Only tested, mostly by comparing generated mills with a slow model:
 - Which cells are references, the colors of cells, rows and columns, the stages' tabs, the panel,
   and that everything fits on the page.
 - Reordering, which is a heuristic. It finds the blocks in shuffled test mills, even where material
-  skips stages, or a stage such as polyester or dye stands between the bales and the blends. But it
-  needn't find the best order for every mill. One bale that goes into every blend can fold a season's
-  blocks, so that two stretches of it are interleaved.
+  skips stages, or a stage such as polyester or dye stands between the bales and the blends. Blends
+  that share bales stay one band when some yarn is ring-spun and some skips the roving. But it needn't
+  find the best order for every mill:
+  - In about one generated season in 1,000, a few blends are out of order. That can happen with or
+    without rotor yarn, where a bale goes into three blends or more.
+  - One bale that goes into every blend can fold a season's blocks, so that two stretches of it are
+    interleaved. So can ring yarn that's spun from blends far apart.
+  - With both ring and rotor yarn, the bales' band comes first and then the rovings. So a rotor yarn's
+    cells may not be side by side, and blends with just the same bales aren't ordered by their yarns.
+  - If the blends share no bales, a rotor yarn can still break up a band of rovings and ring yarns.
 
 Checked on every run: no lot is recorded as going into itself, by any route.
 

@@ -6,9 +6,15 @@ import ./mill { Mill }
 // Sweeps may cycle, so they're counted. They usually settle within a few rounds.
 const rounds = 12
 
-// The lots that a lot is sorted by on one side. They're all in one stage, `skipped` stages beyond
-// the next. Those in any `nearer` stage only break ties.
-data Neighbors { lots: List<Size>, skipped: Int = 0, nearer: List<Size> = [] }
+// The lots that a lot is sorted by in sweeps from one side. They're all in one stage, `skipped`
+// stages beyond the next, and others may break `ties`. A lot that `is_pinned` follows its sources
+// even in sweeps from the later side.
+data Neighbors {
+  lots: List<Size>,
+  skipped: Int = 0,
+  ties: List<Size> = [],
+  is_pinned: Bool = false,
+}
 
 // Each lot's neighbors. On each side it follows the stage that makes the most blocks with its own,
 // so that neither a stray transfer nor an additive, such as dye, can pull it out of its block.
@@ -23,6 +29,9 @@ pub fn ranks(records: Mill) -> List<Int> {
   lanes = lanes_in(records, links)
   var order = first_order(records, links)
   var best = order.positions, least_spread = order.spread(lanes)
+
+  // Walks stop at a pinned lot, so the two sides of its stage only line up after a sweep each way.
+  first_to_compare = if links.later.any(side => side.is_pinned) { 2 } else { 0 }
   for sweep in 0..2 * rounds {
     if sweep % 2 == 0 {
       for stage in 0..records.stages.size { order.sort_stage(stage, links.earlier) }
@@ -31,7 +40,7 @@ pub fn ranks(records: Mill) -> List<Int> {
     }
 
     spread = order.spread(lanes)
-    if spread <= least_spread {
+    if sweep < first_to_compare or spread <= least_spread {
       best = order.positions
       least_spread = spread
     }
@@ -63,7 +72,7 @@ fn links_in(records: Mill) -> Links {
   var gains = Gains()
   add_gains(edit gains, records, sources, targets)
   add_gains(edit gains, records, targets, sources)
-  Links {
+  var links = Links {
     earlier: records.indexes().map(lot => {
       neighbors_among(records.lots[lot].sources, records, gains, source => (source, lot))
     }),
@@ -71,6 +80,43 @@ fn links_in(records: Mill) -> Links {
       neighbors_among(targets[lot], records, gains, target => (lot, target))
     }),
   }
+
+  // Lots of one stage that follow different stages are sorted apart, which would break up a band.
+  // So where a band forks, what its lots went into only orders those that have the same sources.
+  forks = stages_where_a_band_forks(records, links)
+  for index, lot in records.lots {
+    if not forks.has(lot.stage) or sources[index].is_empty() { continue }
+    nearest = neighbors_among(targets[index], records, Gains(), target => (index, target))
+    links.later[index] = Neighbors { ..links.earlier[index], ties: nearest.lots, is_pinned: true }
+  }
+
+  links
+}
+
+// A band forks where one of its lots follows a later stage in which some lots follow a stage
+// between, as when a sliver follows the yarn and the ring yarns follow the roving.
+fn stages_where_a_band_forks(records: Mill, links: Links) -> Set<Size> {
+  var fewest_skipped = List.filled(records.stages.size, records.stages.size)
+  for index, lot in records.lots {
+    if lot.sources.is_empty() { continue }
+    fewest_skipped[lot.stage] = min(fewest_skipped[lot.stage], links.earlier[index].skipped)
+  }
+
+  // A lot is in a band if it mixes sources and shares one of them, or is made from such a lot.
+  var is_in_band = List<Bool>(), forks = Set<Size>()
+  for index, lot in records.lots {
+    (sources, later) = (links.earlier[index].lots, links.later[index])
+    is_in_band.push(sources.any(source => {
+      is_in_band[source] or (sources.size > 1 and links.later[source].lots.size > 1)
+    }))
+
+    target = later.lots.first() else continue
+    if is_in_band[index] and later.skipped > fewest_skipped[records.lots[target].stage] {
+      forks.add(lot.stage)
+    }
+  }
+
+  forks
 }
 
 // For a stage and a later one, how many gaps a perfect order would close between their cells.
@@ -92,8 +138,9 @@ fn add_gains(edit gains: Gains, records: Mill, side: [List<Size>], opposite: [Li
 
 data Choice { lot: Size, gain: F64, skipped: Int }
 
-// Chooses the stage with the most to gain, or the nearest of equals. Material that goes back gains
-// nothing. `transfer` says which way it goes between the lot and one of `others`.
+// Chooses the stage with the most to gain, or the nearest of equals, and nearer ones break ties.
+// Material that goes back gains nothing. `transfer` says which way it goes between the lot and one
+// of `others`.
 fn neighbors_among(
   others: [Size],
   records: Mill,
@@ -110,7 +157,7 @@ fn neighbors_among(
   Neighbors {
     lots: choices.filter(choice => choice.skipped == best.skipped).map(choice => choice.lot),
     skipped: best.skipped,
-    nearer: choices.filter(choice => choice.skipped < best.skipped).map(choice => choice.lot),
+    ties: choices.filter(choice => choice.skipped < best.skipped).map(choice => choice.lot),
   }
 }
 
@@ -118,6 +165,7 @@ fn neighbors_among(
 fn Links.is_mutual(self, records: Mill, from: Size, to: Size) -> Bool {
   skipped = stages_skipped(records, from, to)
   goes_forward(records, from, to)
+    and not @later[from].is_pinned
     and @later[from].skipped == skipped
     and @earlier[to].skipped == skipped
 }
@@ -182,14 +230,14 @@ fn walks(records: Mill, is_chosen: fn(Size, Size) -> Bool) -> List<List<u32>> {
 }
 
 // Sorts a stage by the mean position of each lot's neighbors on one side. Lots with the same
-// neighbors end up side by side, and a lot with none stays where it is. Within a family, lots that
-// follow a farther stage come last, as the references' lanes do.
+// neighbors end up side by side, and a lot with none stays where it is. Within a family, pinned
+// lots come first, and lots that follow a farther stage come last, as the references' lanes do.
 fn Order.sort_stage(edit self, stage: Int, neighbors: [Neighbors]) {
   var slots = List<Int>(), moving = List<(F64, List<Int>, List<Int>, Size)>()
   for slot, lot in @stages[stage] {
     if neighbors[lot].lots.is_empty() { continue }
     cells = neighbors[lot].lots.map(other => @positions[other]).sorted()
-    ties = neighbors[lot].nearer.map(other => @positions[other]).sorted()
+    ties = neighbors[lot].ties.map(other => @positions[other]).sorted()
     slots.push(slot)
     moving.push((F64(cells.sum()) / F64(cells.size), cells, ties, lot))
   }
@@ -197,6 +245,7 @@ fn Order.sort_stage(edit self, stage: Int, neighbors: [Neighbors]) {
   moving.sort_by(
     ((mean, cells, ties, lot)) => (
       @families[lot],
+      not neighbors[lot].is_pinned,
       neighbors[lot].skipped,
       mean,
       cells[..],
