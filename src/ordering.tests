@@ -324,6 +324,14 @@ test "a band is whole whichever slivers skip the roving, with polyester and dye 
   expect is_one_band(season.mill())
 }
 
+test "a band is whole even if no ring yarn has been spun from the rovings yet" (seed: u64) {
+  var season = slivers_of_band(12, 4, 2, 1), rng = random.new(seed)
+  for n in 1..=12 { season.add("R{n}", ["S{n}"]) }
+  for n, first in [3, 4, 9] { season.add("O{n}", names("S", first, first + 1)) }
+  season.shuffle(edit rng)
+  expect is_one_band(season.mill())
+}
+
 // A bale may be in three blends or more here, which now and then misleads the order in any mill.
 test "at most 3 of 1,000 seasons with ring and rotor yarn aren't whole" {
   set_time_limit(120s)
