@@ -93,14 +93,11 @@ fn links_in(records: Mill) -> Links {
   links
 }
 
-// A band forks where one of its lots follows a later stage in which some lots follow a stage
-// between, as when a sliver follows the yarn and the ring yarns follow the roving.
+// A band forks where one of its lots follows a farther stage than another route does: one that
+// leaves its stage, as sliver does for roving, or one that joins its target's, as ring yarn's does.
 fn stages_where_a_band_forks(records: Mill, links: Links) -> Set<Size> {
-  var fewest_skipped = List.filled(records.stages.size, records.stages.size)
-  for index, lot in records.lots {
-    if lot.sources.is_empty() { continue }
-    fewest_skipped[lot.stage] = min(fewest_skipped[lot.stage], links.earlier[index].skipped)
-  }
+  leaving = fewest_skipped(records, links.later)
+  joining = fewest_skipped(records, links.earlier)
 
   // A lot is in a band if it mixes sources and shares one of them, or is made from such a lot.
   var is_in_band = List<Bool>(), forks = Set<Size>()
@@ -111,12 +108,22 @@ fn stages_where_a_band_forks(records: Mill, links: Links) -> Set<Size> {
     }))
 
     target = later.lots.first() else continue
-    if is_in_band[index] and later.skipped > fewest_skipped[records.lots[target].stage] {
-      forks.add(lot.stage)
-    }
+    shortest = min(leaving[lot.stage], joining[records.lots[target].stage])
+    if is_in_band[index] and later.skipped > shortest { forks.add(lot.stage) }
   }
 
   forks
+}
+
+// For each stage, the fewest stages that one of its lots skips to reach its neighbors on one side.
+fn fewest_skipped(records: Mill, side: [Neighbors]) -> List<Int> {
+  var fewest = List.filled(records.stages.size, records.stages.size)
+  for index, lot in records.lots {
+    if side[index].lots.is_empty() { continue }
+    fewest[lot.stage] = min(fewest[lot.stage], side[index].skipped)
+  }
+
+  fewest
 }
 
 // For a stage and a later one, how many gaps a perfect order would close between their cells.
