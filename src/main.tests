@@ -26,9 +26,17 @@ const transfers_csv = """
   B1,Y2
   """
 
-fn with_records(scene: fn()) {
-  files = [("lots.csv", lots_csv), ("transfers.csv", transfers_csv)]
-  scenarios.run(main, autostart: false, files: files.map(x => (x.0, x.1.bytes)), scene)
+// Runs `scene` on a new machine that has just lots.csv and transfers.csv.
+fn with_files(lots: Str, transfers: Str, scene: fn()) {
+  files = [("lots.csv", lots.bytes), ("transfers.csv", transfers.bytes)]
+  scenarios.run(main, autostart: false, files: files, scene)
+}
+
+// Runs one command on these records, on a machine of its own.
+fn run_on(command: Str, lots: Str, transfers: Str) -> CommandResult {
+  var answer: CommandResult? = none
+  with_files(lots, transfers, () => { answer = run_command("{command} lots.csv transfers.csv") })
+  answer else panic("the scene has run")
 }
 
 fn refusal(exit_code: u8, message: Str) -> CommandResult {
@@ -46,7 +54,7 @@ test "the suspects are listed, likeliest first" with scenarios {
 
     """
 
-  with_records(() => {
+  with_files(lots_csv, transfers_csv, () => {
     expect run_command("suspects lots.csv transfers.csv") == CommandResult { stdout: expected }
   })
 }
@@ -78,14 +86,12 @@ test "a ring yarn and a rotor yarn have their suspects in common" with scenarios
 
     """
 
-  with_records(() => {
-    expect run_on("suspects", "{lots}O1,yarn,faulty\n", "{transfers}S5,O1\nS6,O1\n")
-      == CommandResult { stdout: expected }
-  })
+  expect run_on("suspects", "{lots}O1,yarn,faulty\n", "{transfers}S5,O1\nS6,O1\n")
+    == CommandResult { stdout: expected }
 }
 
 test "a refusal says where the mistake is" with scenarios {
-  with_records(() => {
+  with_files(lots_csv, transfers_csv, () => {
     write_file("typo.csv", "from,to\nB1,M9\n")
     write_file("loop.csv", "from,to\nB1,M1\nM1,B1\n")
     expect run_command("suspects lots.csv typo.csv")
@@ -109,7 +115,7 @@ test "each kind of bad lot has its own message, and nothing is drawn" with scena
     ("B,bale\n", "line 2: a row has a different number of cells than the header"),
   )
 
-  with_records(() => {
+  with_files(lots_csv, transfers_csv, () => {
     write_file("bad.csv", "lot,stage,result\n{rows}")
     expect run_command("draw bad.csv transfers.csv") == refusal(1, "bad.csv: {message}")
   })
@@ -120,18 +126,10 @@ const two_complaints = "lot,stage,result\nB1,bale,\nB2,bale,\nY1,yarn,faulty\nY2
 const swallows =
   "a quote here would swallow a row, so spell out a ditto mark, or put a note on one line"
 
-fn run_on(command: Str, lots: Str, transfers: Str) -> CommandResult {
-  write_file("lots.csv", lots)
-  write_file("transfers.csv", transfers)
-  run_command("{command} lots.csv transfers.csv")
-}
-
 test "ditto marks are refused where the first one opens a cell" with scenarios {
   transfers = "from,to,notes\nB2,Y1,night shift\nB1,Y1,\"\nB1,Y2,\"\nB2,Y2,\n"
-  with_records(() => {
-    expect run_on("suspects", two_complaints, transfers)
-      == refusal(1, "transfers.csv: line 3: {swallows}")
-  })
+  expect run_on("suspects", two_complaints, transfers)
+    == refusal(1, "transfers.csv: line 3: {swallows}")
 }
 
 test "a note may run over lines that couldn't be rows" with scenarios {
@@ -146,9 +144,7 @@ test "a note may run over lines that couldn't be rows" with scenarios {
 
     """
 
-  with_records(() => {
-    expect run_on("suspects", two_complaints, transfers) == CommandResult { stdout: expected }
-  })
+  expect run_on("suspects", two_complaints, transfers) == CommandResult { stdout: expected }
 }
 
 test "a lot that's listed again under a name that looks alike is refused" with scenarios {
@@ -163,10 +159,8 @@ test "a lot that's listed again under a name that looks alike is refused" with s
   )
 
   message = "the lot \"{second}\" is listed twice, under names that only look alike"
-  with_records(() => {
-    expect run_on("suspects", "lot,stage,result\n{rows}", "from,to\n{first},Y1\n{second},Y2\n")
-      == refusal(1, "lots.csv: line {line}: {message}")
-  })
+  expect run_on("suspects", "lot,stage,result\n{rows}", "from,to\n{first},Y1\n{second},Y2\n")
+    == refusal(1, "lots.csv: line {line}: {message}")
 }
 
 test "case, accents and a space still tell lots apart" with scenarios {
@@ -182,10 +176,8 @@ test "case, accents and a space still tell lots apart" with scenarios {
 
     """
 
-  with_records(() => {
-    expect run_on("suspects", lots, "from,to\nPerú 1,Y1\nPeru 1,Y1\nPeru 1,Y2\nperu 1,Y2\n")
-      == CommandResult { stdout: expected }
-  })
+  expect run_on("suspects", lots, "from,to\nPerú 1,Y1\nPeru 1,Y1\nPeru 1,Y2\nperu 1,Y2\n")
+    == CommandResult { stdout: expected }
 }
 
 test "spaces outside quotes are dropped, in both files and their headers" with scenarios {
@@ -201,9 +193,7 @@ test "spaces outside quotes are dropped, in both files and their headers" with s
 
     """
 
-  with_records(() => {
-    expect run_on("suspects", lots, transfers) == CommandResult { stdout: expected }
-  })
+  expect run_on("suspects", lots, transfers) == CommandResult { stdout: expected }
 }
 
 test "tabs around the commas don't lose a faulty mark" with scenarios {
@@ -218,10 +208,8 @@ test "tabs around the commas don't lose a faulty mark" with scenarios {
 
     """
 
-  with_records(() => {
-    expect run_on("suspects", lots, "from,to\nB1,Y1\nB1,Y2\nB2,Y1\n")
-      == CommandResult { stdout: expected }
-  })
+  expect run_on("suspects", lots, "from,to\nB1,Y1\nB1,Y2\nB2,Y1\n")
+    == CommandResult { stdout: expected }
 }
 
 test "tabs around semicolons and bars are dropped, in both files" with scenarios {
@@ -238,10 +226,8 @@ test "tabs around semicolons and bars are dropped, in both files" with scenarios
 
     """
 
-  with_records(() => {
-    expect run_on("hold", lots, "from\t|\tto\nB1\t|\tY1\nB2\t|\tY1\nB2\t|Y2\t\n")
-      == CommandResult { stdout: expected }
-  })
+  expect run_on("hold", lots, "from\t|\tto\nB1\t|\tY1\nB2\t|\tY1\nB2\t|Y2\t\n")
+    == CommandResult { stdout: expected }
 }
 
 test "tabs still separate cells if only the notes have commas" with scenarios {
@@ -257,10 +243,8 @@ test "tabs still separate cells if only the notes have commas" with scenarios {
 
     """
 
-  with_records(() => {
-    expect run_on("suspects", lots, "from\tto\nB1\tY1\nY1\tY2\nB2\tY2\n")
-      == CommandResult { stdout: expected }
-  })
+  expect run_on("suspects", lots, "from\tto\nB1\tY1\nY1\tY2\nB2\tY2\n")
+    == CommandResult { stdout: expected }
 }
 
 test "other text outside quotes is refused with its line" with scenarios {
@@ -271,22 +255,18 @@ test "other text outside quotes is refused with its line" with scenarios {
     ("Y\"2", "an unquoted cell contains a quote"),
   )
 
-  with_records(() => {
-    expect run_on("suspects", two_complaints, "from,to\nB1, \"Y1\"\nB2, \"Y1\" \nB1, {cell}\n")
-      == refusal(1, "transfers.csv: line 4: {message}")
-  })
+  expect run_on("suspects", two_complaints, "from,to\nB1, \"Y1\"\nB2, \"Y1\" \nB1, {cell}\n")
+    == refusal(1, "transfers.csv: line 4: {message}")
 }
 
 test "ditto marks between spaces are refused too, below a real note" with scenarios {
   lots = "lot;notes;stage;result\nB1;\"wet\nwhen opened\";bale;\nB2; \" ;bale;\nB3; \" ;bale;\n"
     + "Y1;;yarn;faulty\n"
-  with_records(() => {
-    expect run_on("draw", lots, "from;to\nB1;Y1\n") == refusal(1, "lots.csv: line 4: {swallows}")
-  })
+  expect run_on("draw", lots, "from;to\nB1;Y1\n") == refusal(1, "lots.csv: line 4: {swallows}")
 }
 
 test "a file that isn't UTF-8 is refused with its line" with scenarios {
-  with_records(() => {
+  with_files(lots_csv, transfers_csv, () => {
     // This is how Excel's plain CSV format saves "Cañete" on a Western computer.
     write_file("excel.csv", concat(["from,to,note\r\nB1,M1,\r\nB2,M1,Ca", [0xf1], "ete\r\n"]))
     expect run_command("draw lots.csv excel.csv")
@@ -302,7 +282,7 @@ test "a stray byte anywhere in either file is refused with its line" (
   (file, text) = if in_lots { ("lots.csv", lots_csv) } else { ("transfers.csv", transfers_csv) }
   at = Int(position) % (text.size + 1)
   line = text[..at].count("\n") + 1
-  with_records(() => {
+  with_files(lots_csv, transfers_csv, () => {
     // No byte from 0x80 up is UTF-8 by itself.
     write_file(file, concat([text[..at], [byte | 0x80], text[at..]]))
     refused = run_command("draw lots.csv transfers.csv")
@@ -312,7 +292,7 @@ test "a stray byte anywhere in either file is refused with its line" (
 }
 
 test "the picture is printed or saved" with scenarios {
-  with_records(() => {
+  with_files(lots_csv, transfers_csv, () => {
     printed = run_command("draw lots.csv transfers.csv").stdout
     expect printed.starts_with("<svg ") and printed.count("<rect class='cell") == 8
     expect run_command("draw lots.csv transfers.csv -o mill.svg") == CommandResult {}
@@ -322,7 +302,7 @@ test "the picture is printed or saved" with scenarios {
 
 test "the output never replaces the records" with scenarios {
   out = each("lots.csv", "./transfers.csv")
-  with_records(() => {
+  with_files(lots_csv, transfers_csv, () => {
     expect run_command("{each("draw", "suspects", "hold")} lots.csv transfers.csv -o {out}")
       == refusal(2, "{out}: the output would replace the records")
     expect read_file("lots.csv") == lots_csv and read_file("transfers.csv") == transfers_csv
@@ -330,14 +310,14 @@ test "the output never replaces the records" with scenarios {
 }
 
 test "a picture that can't be saved is reported" with scenarios {
-  with_records(() => {
+  with_files(lots_csv, transfers_csv, () => {
     expect run_command("draw lots.csv transfers.csv -o gone/mill.svg")
       == refusal(3, "gone/mill.svg: no such file or folder")
   })
 }
 
 test "bad records leave an earlier picture alone" with scenarios {
-  with_records(() => {
+  with_files(lots_csv, transfers_csv, () => {
     write_file("mill.svg", "earlier")
     expect run_command("draw lots.csv lots.csv -o mill.svg").exit_code == 1
     expect read_file("mill.svg") == "earlier"
@@ -345,7 +325,7 @@ test "bad records leave an earlier picture alone" with scenarios {
 }
 
 test "--stages says which way the material flows" with scenarios {
-  with_records(() => {
+  with_files(lots_csv, transfers_csv, () => {
     write_file("sorted.csv", "lot,stage,result\nC,cone,faulty\nY,yarn,\n")
     write_file("wound.csv", "from,to\nY,C\n")
     expect run_command("draw sorted.csv wound.csv").stdout.contains("'cell likeliest reference'")
@@ -359,7 +339,7 @@ test "--stages may have spaces around its names" {
 }
 
 test "--stages has to name each stage once" with scenarios {
-  with_records(() => {
+  with_files(lots_csv, transfers_csv, () => {
     expect run_command("draw lots.csv transfers.csv --stages bale,yarn")
       == refusal(1, "lots.csv: line 5: \"blend\" isn't one of the stages that were given")
     refused = run_command("draw lots.csv transfers.csv --stages bale,blend,yarn,{each("", "bale")}")
@@ -404,56 +384,42 @@ test "--complaint sets the other faulty lots aside" with scenarios {
 
     """
 
-  with_records(() => {
-    expect run_on_season("suspects --complaint {each("neps", "' neps\u{a0}'")}")
-      == CommandResult { stdout: expected }
-  })
+  expect run_on_season("suspects --complaint {each("neps", "' neps\u{a0}'")}")
+    == CommandResult { stdout: expected }
 }
 
 test "--complaint needs its column" with scenarios {
   lots = "lot,stage,result\nB1,bale,\nY1,yarn,faulty\n"
-  with_records(() => {
-    expect run_on("draw --complaint neps", lots, "from,to\nB1,Y1\n")
-      == refusal(1, "lots.csv: line 1: there's no column called \"complaint\"")
-  })
+  expect run_on("draw --complaint neps", lots, "from,to\nB1,Y1\n")
+    == refusal(1, "lots.csv: line 1: there's no column called \"complaint\"")
 }
 
 test "a lot of the complaint has to be marked faulty" with scenarios {
   lots = "lot,stage,result,complaint\nB1,bale,,\nY1,yarn,good,shade\nY2,yarn,faulty,neps\n"
     + "Y3,yarn,, Neps\n"
-  with_records(() => {
-    expect run_on(
-      "{each("draw", "suspects", "hold")} --complaint neps",
-      lots,
-      "from,to\nB1,Y1\nB1,Y2\nB1,Y3\n",
-    )
-      == refusal(
-        1,
-        "lots.csv: line 5: this lot has the complaint \"Neps\", but isn't marked faulty",
-      )
-  })
+  expect run_on(
+    "{each("draw", "suspects", "hold")} --complaint neps",
+    lots,
+    "from,to\nB1,Y1\nB1,Y2\nB1,Y3\n",
+  ) == refusal(1, "lots.csv: line 5: this lot has the complaint \"Neps\", but isn't marked faulty")
 }
 
 test "--complaint has to name a complaint" with scenarios {
-  with_records(() => {
-    expect run_on_season("suspects --complaint slubs")
-      == refusal(2, "lots.csv: no lot has the complaint \"slubs\"")
-    refused = run_on_season("suspects --complaint '{each("", " ", "\u{3000}")}'")
-    expect refused.exit_code == 2 and refused.stdout == ""
-    expect refused.stderr.contains("--complaint") and refused.stderr.contains("can't be blank")
-  })
+  expect run_on_season("suspects --complaint slubs")
+    == refusal(2, "lots.csv: no lot has the complaint \"slubs\"")
+  refused = run_on_season("suspects --complaint '{each("", " ", "\u{3000}")}'")
+  expect refused.exit_code == 2 and refused.stdout == ""
+  expect refused.stderr.contains("--complaint") and refused.stderr.contains("can't be blank")
 }
 
 test "a second --complaint is a wrong option, even with the same name" with scenarios {
   lots = "lot,stage,result,complaint\nB1,bale,,\nB2,bale,,\nY1,yarn,faulty,neps\n"
     + "Y2,yarn,faulty,shade\nY3,yarn,,\nY4,yarn,,\n"
   options = "--complaint neps --complaint {each("shade", "neps")}"
-  with_records(() => {
-    command = "{each("hold", "draw", "suspects")} {options}"
-    refused = run_on(command, lots, "from,to\nB1,Y1\nB1,Y3\nB2,Y2\nB2,Y4\n")
-    expect refused.exit_code == 2 and refused.stdout == ""
-    expect refused.stderr.contains("--complaint")
-  })
+  command = "{each("hold", "draw", "suspects")} {options}"
+  refused = run_on(command, lots, "from,to\nB1,Y1\nB1,Y3\nB2,Y2\nB2,Y4\n")
+  expect refused.exit_code == 2 and refused.stdout == ""
+  expect refused.stderr.contains("--complaint")
 }
 
 type Verb = draw | suspects | hold
@@ -474,9 +440,7 @@ test "a complaint that's asked for is followed, unless there's more than one" (
     words[request.place % 3].add(" --complaint{sign}{request.fault.name}")
   }
 
-  with_records(() => {
-    write_file("lots.csv", season_lots)
-    write_file("transfers.csv", season_transfers)
+  with_files(season_lots, season_transfers, () => {
     answer = run_command(words.join(" "))
     if requests.size == 1 {
       expect answer.exit_code == 0 and answer.stdout.contains("Complaint: {first.fault.name}. ")
@@ -487,19 +451,18 @@ test "a complaint that's asked for is followed, unless there's more than one" (
 }
 
 test "a value or a file that's called --complaint isn't a second use of it" with scenarios {
-  with_records(() => {
+  with_files("", season_transfers, () => {
     write_file("--complaint", season_lots)
-    write_file("transfers.csv", season_transfers)
     expect run_command("hold --complaint neps --out=--complaint=x -- --complaint transfers.csv")
       == CommandResult {}
   })
 }
 
 test "any other option may be given again, and the last one counts" with scenarios {
-  with_records(() => {
-    once = run_on("draw --tags --stages bale,blend,yarn", tagged_lots, scanned_transfers)
-    twice = "draw --tags --stages yarn -o a.svg --tags --stages bale,blend,yarn -o b.svg"
-    expect run_on(twice, tagged_lots, scanned_transfers) == CommandResult {}
+  once = run_on("draw --tags --stages bale,blend,yarn", tagged_lots, scanned_transfers)
+  twice = "draw --tags --stages yarn -o a.svg --tags --stages bale,blend,yarn -o b.svg"
+  with_files(tagged_lots, scanned_transfers, () => {
+    expect run_command("{twice} lots.csv transfers.csv") == CommandResult {}
     expect read_file("a.svg") is none and read_file("b.svg") == once.stdout
   })
 }
@@ -522,9 +485,7 @@ test "the lots to hold for one complaint include a lot that was set aside" with 
 
     """
 
-  with_records(() => {
-    expect run_on_season("hold --complaint NEPS") == CommandResult { stdout: expected }
-  })
+  expect run_on_season("hold --complaint NEPS") == CommandResult { stdout: expected }
 }
 
 test "with no common suspect, just what the faulty lots went into is held" with scenarios {
@@ -537,9 +498,7 @@ test "with no common suspect, just what the faulty lots went into is held" with 
 
     """
 
-  with_records(() => {
-    expect run_on_season("hold") == CommandResult { stdout: expected }
-  })
+  expect run_on_season("hold") == CommandResult { stdout: expected }
 }
 
 test "reused waste is followed, and ties go to the fewest steps and then the name" with scenarios {
@@ -566,9 +525,7 @@ test "reused waste is followed, and ties go to the fewest steps and then the nam
 
     """
 
-  with_records(() => {
-    expect run_on("hold", lots, transfers) == CommandResult { stdout: expected }
-  })
+  expect run_on("hold", lots, transfers) == CommandResult { stdout: expected }
 }
 
 test "with nothing to hold, there's no table" with scenarios {
@@ -582,10 +539,8 @@ test "with nothing to hold, there's no table" with scenarios {
 
     """
 
-  with_records(() => {
-    expect run_on("hold --complaint neps", lots, "from,to\nB1,Y2\nY1,C1\n")
-      == CommandResult { stdout: expected }
-  })
+  expect run_on("hold --complaint neps", lots, "from,to\nB1,Y2\nY1,C1\n")
+    == CommandResult { stdout: expected }
 }
 
 test "the hold list names the faulty lot with no source that emptied it" with scenarios {
@@ -598,10 +553,8 @@ test "the hold list names the faulty lot with no source that emptied it" with sc
 
     """
 
-  with_records(() => {
-    expect run_on("hold", lots, "from,to\nB1,M1\nM1,Y1\nM1,Y2\nM1,Y3\n")
-      == CommandResult { stdout: expected }
-  })
+  expect run_on("hold", lots, "from,to\nB1,M1\nM1,Y1\nM1,Y2\nM1,Y3\n")
+    == CommandResult { stdout: expected }
 }
 
 test "faulty lots with no source are named in order, unless they were set aside" with scenarios {
@@ -620,22 +573,17 @@ test "faulty lots with no source are named in order, unless they were set aside"
 
     """
 
-  with_records(() => {
-    expect run_on("suspects --complaint neps", lots, transfers)
-      == CommandResult { stdout: expected }
-    expect not run_on("draw --complaint neps", lots, transfers).stdout.contains("recorded source")
-  })
+  expect run_on("suspects --complaint neps", lots, transfers) == CommandResult { stdout: expected }
+  expect not run_on("draw --complaint neps", lots, transfers).stdout.contains("recorded source")
 }
 
 test "a complaint's picture says how much of the mill it shows" with scenarios {
-  with_records(() => {
-    picture = run_on_season("draw --complaint neps").stdout
-    expect picture.contains(">14 lots in 4 stages, and 12 transfers. Marked: 2 faulty, 1 good.<")
-    expect picture.contains(">Complaint: neps. Set aside: 2 other faulty lots.<")
-    expect picture.contains(">Showing 11 of 14 lots and 10 of 12 transfers.<")
-    expect picture.count("<rect class='cell") == 10
-    expect not run_on_season("draw").stdout.contains("Showing")
-  })
+  picture = run_on_season("draw --complaint neps").stdout
+  expect picture.contains(">14 lots in 4 stages, and 12 transfers. Marked: 2 faulty, 1 good.<")
+  expect picture.contains(">Complaint: neps. Set aside: 2 other faulty lots.<")
+  expect picture.contains(">Showing 11 of 14 lots and 10 of 12 transfers.<")
+  expect picture.count("<rect class='cell") == 10
+  expect not run_on_season("draw").stdout.contains("Showing")
 }
 
 test "a mistake in the part that isn't shown is still refused" with scenarios {
@@ -644,10 +592,8 @@ test "a mistake in the part that isn't shown is still refused" with scenarios {
     ("M3,B3", "a lot can't go into itself: M3 > B3 > M3"),
   )
 
-  with_records(() => {
-    expect run_on("draw --complaint neps", season_lots, "{season_transfers}{row}\n")
-      == refusal(1, "transfers.csv: {message}")
-  })
+  expect run_on("draw --complaint neps", season_lots, "{season_transfers}{row}\n")
+    == refusal(1, "transfers.csv: {message}")
 }
 
 const tagged_lots = """
@@ -679,10 +625,8 @@ test "with --tags, the suspects are shown by name, and ties go by name" with sce
 
     """
 
-  with_records(() => {
-    expect run_on("suspects --tags", tagged_lots, scanned_transfers)
-      == CommandResult { stdout: expected }
-  })
+  expect run_on("suspects --tags", tagged_lots, scanned_transfers)
+    == CommandResult { stdout: expected }
 }
 
 test "--tags works with --complaint and --stages" with scenarios {
@@ -705,47 +649,35 @@ test "--tags works with --complaint and --stages" with scenarios {
 
     """
 
-  with_records(() => {
-    expect run_on("hold --tags --complaint neps --stages bale,blend,yarn,cone", lots, transfers)
-      == CommandResult { stdout: expected }
-  })
+  expect run_on("hold --tags --complaint neps --stages bale,blend,yarn,cone", lots, transfers)
+    == CommandResult { stdout: expected }
 }
 
 test "without --tags, a tag is an unlisted lot" with scenarios {
-  with_records(() => {
-    expect run_on("suspects", tagged_lots, scanned_transfers)
-      == refusal(1, "transfers.csv: line 2: \"0412-7733\" isn't in the list of lots")
-  })
+  expect run_on("suspects", tagged_lots, scanned_transfers)
+    == refusal(1, "transfers.csv: line 2: \"0412-7733\" isn't in the list of lots")
 }
 
 test "--tags needs its column" with scenarios {
-  with_records(() => {
-    expect run_on("draw --tags", "lot,stage,result\nB1,bale,\nY1,yarn,faulty\n", "from,to\nB1,Y1\n")
-      == refusal(1, "lots.csv: line 1: there's no column called \"tag\"")
-  })
+  expect run_on("draw --tags", "lot,stage,result\nB1,bale,\nY1,yarn,faulty\n", "from,to\nB1,Y1\n")
+    == refusal(1, "lots.csv: line 1: there's no column called \"tag\"")
 }
 
 test "a tag without its leading zero is refused with its line" with scenarios {
-  with_records(() => {
-    expect run_on("suspects --tags", tagged_lots, "from,to\n0412-7733,M1\n412-7731,M1\nM1,Y1\n")
-      == refusal(1, "transfers.csv: line 3: \"412-7731\" isn't in the list of lots")
-  })
+  expect run_on("suspects --tags", tagged_lots, "from,to\n0412-7733,M1\n412-7731,M1\nM1,Y1\n")
+    == refusal(1, "transfers.csv: line 3: \"412-7731\" isn't in the list of lots")
 }
 
 test "a blank cell doesn't mean a lot that has no tag" with scenarios {
   lots = "lot,stage,result,tag\nB1,bale,,0412-7731\nM1,blend,,\nY1,yarn,faulty,PAL-9\n"
-  with_records(() => {
-    expect run_on("hold --tags", lots, "from,to\n0412-7731,M1\n,PAL-9\n")
-      == refusal(1, "transfers.csv: line 3: \"from\" is blank")
-  })
+  expect run_on("hold --tags", lots, "from,to\n0412-7731,M1\n,PAL-9\n")
+    == refusal(1, "transfers.csv: line 3: \"from\" is blank")
 }
 
 test "a lot with no visible name is refused" with scenarios {
   lots = "lot,stage,result\nB1,bale,\n\u{200b},bale,\nY1,yarn,faulty\n"
-  with_records(() => {
-    expect run_on("suspects", lots, "from,to\nB1,Y1\n\u{200b},Y1\n")
-      == refusal(1, "lots.csv: line 3: \"lot\" is blank")
-  })
+  expect run_on("suspects", lots, "from,to\nB1,Y1\n\u{200b},Y1\n")
+    == refusal(1, "lots.csv: line 3: \"lot\" is blank")
 }
 
 test "an invisible cell is no tag and no result" with scenarios {
@@ -761,12 +693,10 @@ test "an invisible cell is no tag and no result" with scenarios {
 
     """
 
-  with_records(() => {
-    expect run_on("suspects --tags", lots, "from,to\nB1,Y1\n0412,Y1\n")
-      == CommandResult { stdout: expected }
-    expect run_on("suspects --tags", lots, "from,to\n\u{200b},Y1\n")
-      == refusal(1, "transfers.csv: line 2: \"from\" is blank")
-  })
+  expect run_on("suspects --tags", lots, "from,to\nB1,Y1\n0412,Y1\n")
+    == CommandResult { stdout: expected }
+  expect run_on("suspects --tags", lots, "from,to\n\u{200b},Y1\n")
+    == refusal(1, "transfers.csv: line 2: \"from\" is blank")
 }
 
 test "a name or a tag that could mean two lots is refused with its line" with scenarios {
@@ -777,10 +707,8 @@ test "a name or a tag that could mean two lots is refused with its line" with sc
     ("B2,bale,,0412-7731", "the lot \"B2\" is listed twice"),
   )
 
-  with_records(() => {
-    expect run_on("draw --tags", "{tagged_lots}{row}\n", scanned_transfers)
-      == refusal(1, "lots.csv: line 10: {message}")
-  })
+  expect run_on("draw --tags", "{tagged_lots}{row}\n", scanned_transfers)
+    == refusal(1, "lots.csv: line 10: {message}")
 }
 
 // The tags sort in the opposite order to the names. The extra transfer may close a loop.
@@ -810,12 +738,10 @@ test "records that give tags get the same answer as with the names written out" 
   stages = season.sample.stage_option()
   var options = if is_followed { " --complaint neps" } else { "" }
   if not stages.is_empty() { options.add(" --stages {stages.join(",")}") }
-  with_records(() => {
-    for command in ["draw", "suspects", "hold"] {
-      by_name = run_on("{command}{options}", plain_lots, csv_of(transfers))
-      expect by_name.exit_code == 0 or by_name.stderr.contains("can't go into itself")
-      expect run_on("{command}{options} --tags", lots, scanned) == by_name
-      expect run_on("{command}{options}", lots, csv_of(transfers)) == by_name
-    }
-  })
+  for command in ["draw", "suspects", "hold"] {
+    by_name = run_on("{command}{options}", plain_lots, csv_of(transfers))
+    expect by_name.exit_code == 0 or by_name.stderr.contains("can't go into itself")
+    expect run_on("{command}{options} --tags", lots, scanned) == by_name
+    expect run_on("{command}{options}", lots, csv_of(transfers)) == by_name
+  }
 }
