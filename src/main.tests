@@ -90,6 +90,25 @@ test "a ring yarn and a rotor yarn have their suspects in common" with scenarios
     == CommandResult { stdout: expected }
 }
 
+test "suspects with Chinese and Hebrew names are listed in straight columns" with scenarios {
+  (hebrew, chinese) = ("כותנה", "綿花一")
+  lots = "lot;stage;result\n{hebrew};bale;\n{chinese};bale;\nM1;blend;\nM2;blend;\n"
+    + "Y1;yarn;FAULTY\nY2;yarn;Good\n"
+  transfers = "from|to\n{hebrew}|M1\n{hebrew}|M2\n{hebrew}|M1\n{chinese}|Y1\nM1|Y1\nM1|Y2\nM2|Y2\n"
+  expected = """
+    6 lots in 3 stages, and 6 transfers. Marked: 1 faulty, 1 good.
+    3 common suspects. Each leads to every faulty lot. The fewer good descendants, the likelier.
+
+    lot     stage  faulty lots  good descendants
+    {chinese}  bale        1 of 1                 0
+    M1      blend       1 of 1                 1
+    {hebrew}\u{200e}   bale        1 of 1                 1
+
+    """
+
+  expect run_on("suspects", lots, transfers) == CommandResult { stdout: expected }
+}
+
 test "a refusal says where the mistake is" with scenarios {
   with_files(lots_csv, transfers_csv, () => {
     write_file("typo.csv", "from,to\nB1,M9\n")
@@ -103,6 +122,12 @@ test "a refusal says where the mistake is" with scenarios {
     expect run_command("suspects lots.csv gone.csv")
       == refusal(2, "gone.csv: no such file or folder")
   })
+}
+
+test "waste that goes back into its own blend is a loop" with scenarios {
+  lots = "lot,stage,result\nB1,bale,\nM1,blend,\nS1,sliver,\nY1,yarn,faulty\n"
+  expect run_on("suspects", lots, "from,to\nB1,M1\nM1,S1\nS1,Y1\nS1,M1\n")
+    == refusal(1, "transfers.csv: a lot can't go into itself: S1 > M1 > S1")
 }
 
 test "each kind of bad lot has its own message, and nothing is drawn" with scenarios {
@@ -300,12 +325,36 @@ test "the picture is printed or saved" with scenarios {
   })
 }
 
+const small_mill_svg: Str = embed "../test/small_mill.svg"
+
+test "a small mill's whole picture is as expected, byte for byte" with scenarios {
+  expect run_on("draw", "{lots_csv}\n", "{transfers_csv}\n")
+    == CommandResult { stdout: small_mill_svg }
+}
+
 test "the output never replaces the records" with scenarios {
   out = each("lots.csv", "./transfers.csv")
   with_files(lots_csv, transfers_csv, () => {
     expect run_command("{each("draw", "suspects", "hold")} lots.csv transfers.csv -o {out}")
       == refusal(2, "{out}: the output would replace the records")
     expect read_file("lots.csv") == lots_csv and read_file("transfers.csv") == transfers_csv
+  })
+}
+
+test "records that the output would have replaced still get their answer" with scenarios {
+  lots = "lot,stage,result\nB1,bale,\nY2,yarn,faulty\nY10,yarn,faulty\nY3,yarn,good\n"
+  expected = """
+    4 lots in 2 stages, and 1 transfer. Marked: 2 faulty, 1 good.
+    No common suspect. No source is recorded for any faulty lot.
+    Faulty Y10 has no recorded source.
+    Faulty Y2 has no recorded source.
+
+    """
+
+  with_files(lots, "from,to\nB1,Y3\n", () => {
+    expect run_command("draw lots.csv transfers.csv -o ./transfers.csv")
+      == refusal(2, "./transfers.csv: the output would replace the records")
+    expect run_command("suspects lots.csv transfers.csv") == CommandResult { stdout: expected }
   })
 }
 
@@ -345,6 +394,25 @@ test "--stages has to name each stage once" with scenarios {
     refused = run_command("draw lots.csv transfers.csv --stages bale,blend,yarn,{each("", "bale")}")
     expect refused.exit_code == 2 and refused.stderr.contains("should name each stage once")
   })
+}
+
+test "the last --stages counts, and may name a stage with no lots" with scenarios {
+  lots = "lot,stage,result\nY1,yarn,good\nY2,yarn,\nB1,bale,\n"
+  expected = """
+    3 lots in 2 stages, and 2 transfers. Marked: 0 faulty, 1 good.
+    No complaints. Mark a lot as faulty to follow it back.
+
+    """
+
+  expect run_on("hold --stages bale --stages bale,blend,yarn", lots, "from,to\nB1,Y1\nB1,Y2\n")
+    == CommandResult { stdout: expected }
+}
+
+test "a stage that --stages leaves out is refused with its line, below an empty row"
+    with scenarios {
+  lots = "lot,stage,result\nB1,bale,\n,,\nM1,blend,\nY1,yarn,faulty\n"
+  expect run_on("draw --stages bale,yarn", lots, "from,to\nB1,M1\nM1,Y1\n")
+    == refusal(1, "lots.csv: line 4: \"blend\" isn't one of the stages that were given")
 }
 
 const season_lots = """
@@ -709,6 +777,12 @@ test "a name or a tag that could mean two lots is refused with its line" with sc
 
   expect run_on("draw --tags", "{tagged_lots}{row}\n", scanned_transfers)
     == refusal(1, "lots.csv: line 10: {message}")
+}
+
+test "a tag may be its own lot's name, but not a later lot's" with scenarios {
+  lots = "lot,stage,result,tag\nB1,bale,,B1\nB2,bale,,Y1\nY1,yarn,faulty,\n"
+  expect run_on("hold --tags", lots, "from,to\nB1,Y1\n")
+    == refusal(1, "lots.csv: line 4: \"Y1\" is, or looks like, the tag of the lot \"B2\"")
 }
 
 // The tags sort in the opposite order to the names. The extra transfer may close a loop.

@@ -394,6 +394,24 @@ test "a mill with no references keeps its order" {
   expect drawn.map(lot => records.lots[lot].name[..]).join("") == "BCEADLNKMXZY"
 }
 
+test "a mill with polyester, dye and rotor yarn keeps its order" {
+  var season = slivers_of_band(4, 2, 1, 2), rng = random.new(1)
+  season.add_ring_yarns(names("S", 1, 7))
+  season.add("O1", names("S", 7, 8))
+  season.add("O2", ["S2", "S5"])
+  season.add("P1", [])
+  season.add("D1", ["B1"])
+  for blend in names("M", 1, 4) { season.transfers.push("P1>{blend}") }
+  season.transfers.push("D1>M3")
+  season.shuffle(edit rng)
+  records = season.mill()
+  position = ranks(records)
+  drawn = records.indexes().sorted_by(lot => (records.lots[lot].stage, position[lot]))
+  expect drawn.map(lot => records.lots[lot].name[..]).join(" ")
+    == "B5 B4 B3 B2 B1 D1 P1 M4 M3 M2 M1 S7 S8 S6 S5 S4 S3 S2 S1 "
+      + "R7 R6 R5 R4 R3 R2 R1 Y7 Y6 Y5 Y4 Y3 Y2 Y1 O1 O2"
+}
+
 // How many lots a production line has in each stage. It skips the stages where it has none.
 type Batch = Int where 0 <= it <= 3
 type Line = [Batch; 5]

@@ -586,6 +586,18 @@ test "a row that only looks empty doesn't sway the guess between two separators"
   expect transfers_of(read(two_lots, transfers)) == ["B>Y"]
 }
 
+test "a guess that finds none of the columns isn't used" {
+  transfers = "from,to,by; from; to; a|b|c|d|e|f\nB,Y,1|2|3|4|5|6\n"
+  expect csv.guess_separator(transfers) == '|'
+  expect transfers_of(read(two_lots, transfers)) == ["B>Y"]
+}
+
+test "a tab between invisible characters is blank in an empty row, and refused in any other" {
+  cell = "\u{200b}\t\u{200b}"
+  expect transfers_of(read(two_lots, "from,to\n{cell},\nB,Y\n")) == ["B>Y"]
+  expect_bad_lots("B,bale,{cell}\n", 2, :unprintable("result"))
+}
+
 // These are few, so that they often clash. The last only looks like the first.
 table Label | text: Str   | seen: Str {
   seven     | "7"         | "7"
