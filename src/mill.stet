@@ -107,3 +107,6 @@ pub fn Mill.transfer_count(self) -> Int { @lots.sum(lot => lot.sources.size) }
 pub fn Mill.count_marked(self, mark: Mark) -> Int { @lots.count(lot => lot.mark == mark) }
 
 pub fn Mill.indexes(self) -> List<Size> { List<Size>.filled_by(@lots.size, index => index) }
+
+// Whether a transfer between these lots would go on to a later stage.
+pub fn Mill.goes_forward(self, from: Size, to: Size) -> Bool { @lots[from].stage < @lots[to].stage }

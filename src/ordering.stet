@@ -1,6 +1,7 @@
 // Orders each stage's lots so that cells gather into blocks. This is a heuristic, and the layout is
 // correct whatever it returns.
 import graph
+import ./gains { Flow, Gains }
 import ./mill { Mill }
 
 // Sweeps may cycle, so they're counted. They usually settle within a few rounds.
@@ -54,30 +55,15 @@ fn stages_skipped(records: Mill, from: Size, to: Size) -> Int {
   (records.lots[to].stage - records.lots[from].stage - 1).floor_mod(records.stages.size)
 }
 
-fn goes_forward(records: Mill, from: Size, to: Size) -> Bool {
-  records.lots[from].stage < records.lots[to].stage
-}
-
 fn links_in(records: Mill) -> Links {
-  var sources = List.filled(records.lots.size, List<Size>())
-  var targets = List.filled(records.lots.size, List<Size>())
-  for index, lot in records.lots {
-    for source in lot.sources {
-      if not goes_forward(records, source, index) { continue }
-      sources[index].push(source)
-      targets[source].push(index)
-    }
-  }
-
-  var gains = Gains()
-  add_gains(edit gains, records, sources, targets)
-  add_gains(edit gains, records, targets, sources)
+  flow = Flow(records)
+  gains = Gains(records, flow)
   var links = Links {
     earlier: records.indexes().map(lot => {
       neighbors_among(records.lots[lot].sources, records, gains, source => (source, lot))
     }),
     later: records.indexes().map(lot => {
-      neighbors_among(targets[lot], records, gains, target => (lot, target))
+      neighbors_among(flow.targets[lot], records, gains, target => (lot, target))
     }),
   }
 
@@ -85,12 +71,17 @@ fn links_in(records: Mill) -> Links {
   // So where a band forks, what its lots went into only orders those that have the same sources.
   forks = stages_where_a_band_forks(records, links)
   for index, lot in records.lots {
-    if not forks.has(lot.stage) or sources[index].is_empty() { continue }
-    nearest = neighbors_among(targets[index], records, Gains(), target => (index, target))
-    links.later[index] = Neighbors { ..links.earlier[index], ties: nearest.lots, is_pinned: true }
+    if not forks.has(lot.stage) or flow.sources[index].is_empty() { continue }
+    nearest = in_earliest_stage(records, flow.targets[index])
+    links.later[index] = Neighbors { ..links.earlier[index], ties: nearest, is_pinned: true }
   }
 
   links
+}
+
+fn in_earliest_stage(records: Mill, lots: [Size]) -> List<Size> {
+  earliest = lots.map(lot => records.lots[lot].stage).min()
+  lots.filter(lot => records.lots[lot].stage == earliest)
 }
 
 // A band forks where one of its lots follows a farther stage than another route does: one that
@@ -126,23 +117,6 @@ fn fewest_skipped(records: Mill, side: [Neighbors]) -> List<Int> {
   fewest
 }
 
-// For a stage and a later one, how many gaps a perfect order would close between their cells.
-type Gains = Map<(Size, Size), F64>
-
-// Takes each lot's lots on one side, and on the opposite one. A lane with k cells in n places has
-// (k - 1)(n - k) / n gaps in a random order. So a lot that goes into one lot, or all, adds nothing.
-fn add_gains(edit gains: Gains, records: Mill, side: [List<Size>], opposite: [List<Size>]) {
-  var places = List.filled(records.stages.size, 0)
-  for index, lot in records.lots { places[lot.stage] += Int(not opposite[index].is_empty()) }
-
-  for index, lot in records.lots {
-    for stage, cells in side[index].group_by(other => records.lots[other].stage) {
-      gaps = F64((cells.size - 1) * (places[stage] - cells.size)) / F64(places[stage])
-      gains.get_or_insert((min(stage, lot.stage), max(stage, lot.stage)), 0.0) += gaps
-    }
-  }
-}
-
 data Choice { lot: Size, gain: F64, skipped: Int }
 
 // Chooses the stage with the most to gain, or the nearest of equals, and nearer ones break ties.
@@ -156,7 +130,7 @@ fn neighbors_among(
 ) -> Neighbors {
   choices = others.map(other => {
     (from, to) = transfer(other)
-    gain = gains.get((records.lots[from].stage, records.lots[to].stage)) else 0.0
+    gain = gains.between(records.lots[from].stage, records.lots[to].stage)
     Choice { lot: other, gain, skipped: stages_skipped(records, from, to) }
   })
 
@@ -171,7 +145,7 @@ fn neighbors_among(
 // Whether each of a transfer's two lots is sorted by the other.
 fn Links.is_mutual(self, records: Mill, from: Size, to: Size) -> Bool {
   skipped = stages_skipped(records, from, to)
-  goes_forward(records, from, to)
+  records.goes_forward(from, to)
     and not @later[from].is_pinned
     and @later[from].skipped == skipped
     and @earlier[to].skipped == skipped
