@@ -5,7 +5,8 @@ import system
 import unicode
 import ./mill { Loop, Mill }
 import ./picture
-import ./records { BadRecord, UnknownComplaint }
+import ./problems { BadRecord, UnknownComplaint }
+import ./records
 import ./report
 
 // Nothing is saved until the system has said that it's none of the files that were read.

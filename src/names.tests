@@ -1,4 +1,5 @@
-import ./records { BadRecord }
+import ./problems { BadRecord }
+import ./records
 
 // What a person sees, and three ways to type it. No two of these are the same to the program.
 table Glyph   | plain: Str | other: Str         | third: Str {
