@@ -6,6 +6,7 @@ import ./mill { Complaint, Mark, Mill }
 import ./names { appearance, looks_blank }
 import ./problems { BadRecord, File, Problem, UnknownComplaint }
 import ./rows
+import ./separator { separator_in }
 
 // If `stage_order` is empty, the stages come in the order that they're first listed. If a
 // `complaint` is chosen, only its lots stay faulty. If `has_tags`, a transfer may give a lot's tag
@@ -87,10 +88,10 @@ fn each_row(file: File, text: Str, columns: [Str], handle: fn(Row) fails Problem
   separator = separator_in(text, columns)
 
   // The header is read twice, since a quote in it can swallow a row too.
-  width = max(header_in(text, separator).size, columns.size)
+  width = max(rows.header_in(text, separator).size, columns.size)
   var reader = rows.Reader(text, separator, width), line = 1
   {
-    header = next_as_header(edit reader)
+    header = reader.next_as_header()
     if not header.is_empty() { line = reader.line }
     for column in columns {
       count = header.count(name => name == column)
@@ -116,50 +117,6 @@ fn each_row(file: File, text: Str, columns: [Str], handle: fn(Row) fails Problem
   }
 
   line
-}
-
-fn next_as_header(edit reader: rows.Reader) -> List<Text> {
-  if reader.next() { reader.cells.map(name => unicode.trim(name).lower_ascii()) } else { [] }
-}
-
-const separators: [csv.Separator; 4] = [',', ';', '\t', '|']
-
-// The separator that finds the most of the columns. The library's guess only breaks a tie, since it
-// goes by the shape of the rows, which empty rows and lists in other columns can spoil.
-fn separator_in(text: Str, columns: [Str]) -> csv.Separator {
-  most = separators.map(separator => columns_found(text, separator, columns)).max()
-  var best = separators.filter(separator => columns_found(text, separator, columns) == most)
-
-  // If another separator finds every column, tabs only line the cells up.
-  if most == columns.size and best.size > 1 { best.retain(separator => separator != '\t') }
-  if best is [only] { return only }
-
-  // What can't be seen would sway the guess, which misses a quoted cell that follows a space, and
-  // counts a row that only looks empty.
-  keeps_tabs = best.has('\t')
-  unspaced = unicode
-    .split_where(text, c => {
-      if c == '\t' { not keeps_tabs } else { rows.is_padding(c) or unicode.is_default_ignorable(c) }
-    })
-    .list()
-    .join("")
-  guess = csv.guess_separator(unspaced)
-  if not best.has(guess) { return best[0] }
-  if not header_in(text, guess).is_empty() { return guess }
-
-  // A header that can't be split is refused, but a stray quote in it mustn't hide the separator.
-  csv.guess_separator(unspaced.replace("\"", ""))
-}
-
-fn columns_found(text: Str, separator: csv.Separator, columns: [Str]) -> Int {
-  header = header_in(text, separator)
-  columns.count(column => header.has(column))
-}
-
-// The header as this separator splits it, or no names if it can't.
-fn header_in(text: Str, separator: csv.Separator) -> List<Text> {
-  var reader = rows.Reader(text, separator)
-  next_as_header(edit reader) catch _ { [] }
 }
 
 // A cell that looks blank is returned as an empty one.

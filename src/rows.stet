@@ -2,6 +2,7 @@
 // and only knows ASCII spaces, so it can't apply the rules for records that are typed by hand.
 import csv
 import scan
+import unicode
 import ./names { looks_blank }
 
 // `cells` is the current row, and `line` is where it starts. `input_line` is where `input` is now.
@@ -40,6 +41,17 @@ pub fn Reader.next(edit self) -> Bool {
   }
 
   false
+}
+
+// Moves to the next row, and returns its cells as the names of columns, or no names at the end.
+pub fn Reader.next_as_header(edit self) -> List<Text> {
+  if @next() { @cells.map(name => unicode.trim(name).lower_ascii()) } else { [] }
+}
+
+// The header as this separator splits it, or no names if it can't.
+pub fn header_in(text: Str, separator: csv.Separator) -> List<Text> {
+  var reader = Reader(text, separator)
+  reader.next_as_header() catch _ { [] }
 }
 
 // A mark of direction is invisible too, but it's a control character, so its row isn't skipped.
