@@ -1,12 +1,9 @@
 // Reads the quality manager's two CSV files: one of lots, and one of transfers.
-import csv
-import unicode
+import ./columns { Row, each_row }
 import ./ledger { Ledger }
 import ./mill { Complaint, Mark, Mill }
 import ./names { appearance, looks_blank }
-import ./problems { BadRecord, File, Problem, UnknownComplaint }
-import ./rows
-import ./separator { separator_in }
+import ./problems { BadRecord, Problem, UnknownComplaint }
 
 // If `stage_order` is empty, the stages come in the order that they're first listed. If a
 // `complaint` is chosen, only its lots stay faulty. If `has_tags`, a transfer may give a lot's tag
@@ -31,15 +28,15 @@ pub fn read(
 
   var ledger = Ledger(), set_aside = 0
   last_line = each_row(:lots, lots_csv, columns, row => {
-    name = name_in(row, "lot")
-    stage_name = name_in(row, "stage")
+    name = row.required("lot")
+    stage_name = row.required("stage")
     if not stage_order.is_empty() and not stage_order.has(stage_name) {
       fail Problem.unknown_stage(stage_name)
     }
 
     recorded = mark_in(row)
     mark = if complaint is some(chosen) {
-      mark_under(chosen, recorded, cell_in(row, "complaint"))
+      mark_under(chosen, recorded, row.value("complaint"))
     } else {
       recorded
     }
@@ -54,7 +51,7 @@ pub fn read(
   }
 
   _ = each_row(:transfers, transfers_csv, ["from", "to"], row => {
-    ledger.add_transfer(name_in(row, "from"), name_in(row, "to"))
+    ledger.add_transfer(row.required("from"), row.required("to"))
   })
 
   if not stage_order.is_empty() { ledger.order_stages(stage_order) }
@@ -80,68 +77,13 @@ fn mark_under(chosen: Str, recorded: Mark, complaint: Str) -> Mark {
   if recorded == :faulty and not is_chosen { :unmarked } else { recorded }
 }
 
-data Row { header: [Text], cells: [Text] }
-
-// Passes each row to `handle`, and adds the file and the line to any problem. Returns the line of
-// the last row, or of the header if there are none.
-fn each_row(file: File, text: Str, columns: [Str], handle: fn(Row) fails Problem) -> Int {
-  separator = separator_in(text, columns)
-
-  // The header is read twice, since a quote in it can swallow a row too.
-  width = max(rows.header_in(text, separator).size, columns.size)
-  var reader = rows.Reader(text, separator, width), line = 1
-  {
-    header = reader.next_as_header()
-    if not header.is_empty() { line = reader.line }
-    for column in columns {
-      count = header.count(name => name == column)
-      if count == 0 { fail Problem.missing_column(column) }
-      if count > 1 { fail Problem.not_csv(:duplicate_column) }
-    }
-
-    while reader.next() {
-      line = reader.line
-      if reader.cells.size != header.size { fail Problem.not_csv(:wrong_cell_count) }
-      handle(Row { header, cells: reader.cells })
-    }
-  } catch e {
-    match e {
-      csv.ParseError(error) => fail BadRecord {
-        file,
-        line: error.line,
-        problem: :not_csv(error.kind),
-      }
-      rows.SwallowedRow(cell) => fail BadRecord { file, line: cell.line, problem: :swallowed_row }
-      Problem(problem) => fail BadRecord { file, line, problem }
-    }
-  }
-
-  line
-}
-
-// A cell that looks blank is returned as an empty one.
-fn cell_in(row: Row, column: Str) -> Text {
-  claim if succeeds { result.is_empty() or not looks_blank(result) }
-
-  at = row.header.find_where(name => name == column) else panic("each_row found the column")
-  cell = unicode.trim(row.cells[at])
-  if cell.chars.any(c => c.is_unsafe_to_print()) { fail Problem.unprintable(column) }
-  if looks_blank(cell) { "" } else { cell }
-}
-
-fn name_in(row: Row, column: Str) -> Text {
-  name = cell_in(row, column)
-  if name.is_empty() { fail Problem.blank(column) }
-  name
-}
-
 fn tag_in(row: Row) -> Text? {
-  tag = cell_in(row, "tag")
+  tag = row.value("tag")
   if tag.is_empty() { none } else { tag }
 }
 
 fn mark_in(row: Row) -> Mark {
-  word = cell_in(row, "result")
+  word = row.value("result")
   match word.lower_ascii() {
     "" => :unmarked
     "good" => :good

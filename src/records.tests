@@ -1,5 +1,7 @@
+import csv
 import ./helpers { Number, Sample, Season, csv_of, has_route }
 import ./mill { Loop }
+import ./problems { File }
 
 const two_lots = "lot,stage,result\nB,bale,\nY,yarn,good\n"
 

@@ -3,7 +3,7 @@
 import csv
 import scan
 import unicode
-import ./names { looks_blank }
+import ./cells
 
 // `cells` is the current row, and `line` is where it starts. `input_line` is where `input` is now.
 pub type Reader {
@@ -37,7 +37,7 @@ pub fn Reader.next(edit self) -> Bool {
     @line = @input_line
     @cells.clear()
     while @read_cell() {}
-    if not @cells.all(cell => is_empty(cell)) { return true }
+    if not @cells.all(cell => cells.is_blank(cell)) { return true }
   }
 
   false
@@ -52,11 +52,6 @@ pub fn Reader.next_as_header(edit self) -> List<Text> {
 pub fn header_in(text: Str, separator: csv.Separator) -> List<Text> {
   var reader = Reader(text, separator)
   reader.next_as_header() catch _ { [] }
-}
-
-// A mark of direction is invisible too, but it's a control character, so its row isn't skipped.
-fn is_empty(cell: Str) -> Bool {
-  looks_blank(cell) and not cell.chars.any(c => c.is_unsafe_to_print() and not c.is_space())
 }
 
 // Adds a cell to the row, and returns whether another follows it.
