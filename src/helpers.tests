@@ -1,6 +1,6 @@
 // Small generated mills, and a slow model of the spec that shares no code with the program.
 import ./mill { Mark, Mill }
-import ./records
+import ./records { Options }
 
 pub type Number = Int where 0 <= it <= 9
 pub type Stage = Int where 0 <= it <= 4
@@ -21,6 +21,8 @@ pub fn Sample.stage_option(self) -> List<Text> {
   keys = @stage_keys else return []
   List.filled_by(5, stage => stage).sorted_by(stage => keys[stage]).map(stage => "s{stage}")
 }
+
+pub fn Sample.options(self) -> Options { Options { stage_order: @stage_option() } }
 
 // The stages that have lots, from first to last.
 pub fn Sample.drawn_stages(self) -> List<Text> {
@@ -55,9 +57,7 @@ pub fn csv_of(transfers: [(Int, Int)]) -> Text {
   "from,to\n" + transfers.map(((from, to)) => "L{from},L{to}\n").join("")
 }
 
-pub fn Sample.mill(self) -> Mill {
-  records.read(@lots_csv(), csv_of(@transfers()), @stage_option())
-}
+pub fn Sample.mill(self) -> Mill { records.read(@lots_csv(), csv_of(@transfers()), @options()) }
 
 // Whether one or more transfers lead from one lot to the other.
 pub fn has_route(transfers: [(Int, Int)], from: Int, to: Int) -> Bool {
@@ -230,7 +230,8 @@ pub fn Season.lots_csv(self) -> Text {
 }
 
 pub fn Season.mill(self) -> Mill {
-  records.read(@lots_csv(), csv_of(@sample.transfers()), @sample.stage_option(), "Neps")
+  options = Options { ..@sample.options(), complaint: "Neps" }
+  records.read(@lots_csv(), csv_of(@sample.transfers()), options)
 }
 
 pub fn single_spaced(line: Str) -> Text { line.words().list().join(" ") }

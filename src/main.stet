@@ -59,6 +59,14 @@ fn has_distinct_stages(list: Str) -> Bool {
   Set.of(names).size == names.size and not names.any(name => name.is_empty())
 }
 
+fn Options.for_reading(self) -> records.Options {
+  records.Options {
+    stage_order: @stages.map(list => stage_names(list)) else [],
+    complaint: @complaint.map(name => "{unicode.trim(name)}"),
+    has_tags: @tags,
+  }
+}
+
 // A run that can't go on, with the message for the user.
 data Stop { exit_code: u8, message: Text }
 
@@ -83,9 +91,7 @@ fn read_input(file: cli.File) -> Text {
 fn load(options: Options) -> Mill {
   lots_csv = read_input(options.lots)
   transfers_csv = read_input(options.transfers)
-  stage_order = options.stages.map(list => stage_names(list)) else []
-  complaint = options.complaint.map(name => "{unicode.trim(name)}")
-  records.read(lots_csv, transfers_csv, stage_order, complaint, options.tags) catch e {
+  records.read(lots_csv, transfers_csv, options.for_reading()) catch e {
     message = match e {
       BadRecord(bad) => {
         file = match bad.file {

@@ -1,7 +1,7 @@
 import random
 import ./helpers { Sample, has_route, mill_of }
 import ./mill { Lot }
-import ./records { read }
+import ./records { Options, read }
 
 // Blend n takes `bales_each` bales from number `n * step` on, and feeds three yarns of its own.
 // Both files are shuffled.
@@ -156,7 +156,8 @@ const example_transfers: Str = embed "../examples/transfers.csv"
 
 test "one dyed lot doesn't scatter the example's bales" {
   stages: List<Text> = ["bale", "dye", "blend", "sliver", "roving", "yarn"]
-  dyed = read("{example_lots}D1,dye,\n", "{example_transfers}BA-102,D1\nD1,BL-25\n", stages)
+  options = Options { stage_order: stages }
+  dyed = read("{example_lots}D1,dye,\n", "{example_transfers}BA-102,D1\nD1,BL-25\n", options)
   blends = dyed.lots.filter(lot => stages[lot.stage] == "blend")
   expect pieces_in(dyed, "bale", bale => blends.map(blend => blend.sources.has(bale))) == 11
 }
@@ -184,7 +185,7 @@ fn Spinning.mill(self) -> Mill {
   read(
     "lot,stage,result\n" + @lots.map(lot => "{lot},{stage_for(lot[..1])},\n").join(""),
     "from,to\n" + @transfers.join("\n").replace(">", ","),
-    ["bale", "dye", "polyester", "blend", "sliver", "roving", "yarn"],
+    Options { stage_order: ["bale", "dye", "polyester", "blend", "sliver", "roving", "yarn"] },
   )
 }
 
@@ -434,7 +435,9 @@ fn mill_of_lines(lines: [Line], seed: u64) -> Mill {
   }
 
   rng.shuffle(edit lots)
-  read("lot,stage,result\n" + lots.join(""), transfers, ["s0", "s1", "s2", "s3", "s4"])
+  read("lot,stage,result\n" + lots.join(""), transfers, Options {
+    stage_order: ["s0", "s1", "s2", "s3", "s4"],
+  })
 }
 
 test "each line becomes a block, whichever stages it skips" (lines: [Line; 4], seed: u64) {

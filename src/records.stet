@@ -5,16 +5,19 @@ import ./mill { Complaint, Mark, Mill }
 import ./names { appearance, looks_blank }
 import ./problems { BadRecord, Problem, UnknownComplaint }
 
-// If `stage_order` is empty, the stages come in the order that they're first listed. If a
-// `complaint` is chosen, only its lots stay faulty. If `has_tags`, a transfer may give a lot's tag
-// in place of its name. The mill keeps no tags, so none can be shown.
-pub fn read(
-  lots_csv: Str,
-  transfers_csv: Str,
-  stage_order: [Text] = [],
-  complaint: Str? = none,
+pub data Options {
+  // If this is empty, the stages come in the order that they're first listed.
+  stage_order: List<Text> = [],
+
+  // If a complaint is chosen, only its lots stay faulty.
+  complaint: Text? = none,
+
+  // Whether a transfer may give a lot's tag in place of its name. The mill keeps no tags, so none
+  // can be shown.
   has_tags: Bool = false,
-) -> Mill {
+}
+
+pub fn read(lots_csv: Str, transfers_csv: Str, options: Options = Options {}) -> Mill {
   // A name in the picture or the report can only mean one lot.
   claim if succeeds { result.lots.all_distinct(lot => lot.name) }
   claim if succeeds { result.lots.all_distinct(lot => appearance(lot.name)) }
@@ -22,46 +25,67 @@ pub fn read(
     every lot in result.lots { not looks_blank(lot.name) }
   }
 
-  var columns: List<Str> = ["lot", "stage", "result"]
-  if complaint is not none { columns.push("complaint") }
-  if has_tags { columns.push("tag") }
+  var ledger = Ledger()
+  set_aside = read_lots(edit ledger, lots_csv, options)
+  read_transfers(edit ledger, transfers_csv)
 
-  var ledger = Ledger(), set_aside = 0
-  last_line = each_row(:lots, lots_csv, columns, row => {
+  if not options.stage_order.is_empty() { ledger.order_stages(options.stage_order) }
+  var records = Mill.of(ledger.stages.keys(), ledger.lots)
+  if options.complaint is some(name) {
+    if records.count_marked(:faulty) == 0 { fail UnknownComplaint { name } }
+    records.complaint = Complaint { name, set_aside }
+  }
+
+  records
+}
+
+// Returns how many faulty lots were set aside.
+fn read_lots(edit ledger: Ledger, text: Str, options: Options) -> Int {
+  var set_aside = 0
+  last_line = each_row(:lots, text, options.lot_columns(), row => {
     name = row.required("lot")
-    stage_name = row.required("stage")
-    if not stage_order.is_empty() and not stage_order.has(stage_name) {
-      fail Problem.unknown_stage(stage_name)
-    }
-
-    recorded = mark_in(row)
-    mark = if complaint is some(chosen) {
-      mark_under(chosen, recorded, row.value("complaint"))
-    } else {
-      recorded
-    }
-
+    stage_name = options.stage_in(row)
+    recorded = recorded_mark(row)
+    mark = options.counted_mark(row, recorded)
     if mark != recorded { set_aside += 1 }
-    tag = if has_tags { tag_in(row) } else { none }
-    ledger.add_lot(name, stage_name, mark, tag)
+    ledger.add_lot(name, stage_name, mark, options.tag_in(row))
   })
 
   if ledger.lots.is_empty() {
     fail BadRecord { file: :lots, line: last_line, problem: :no_lots }
   }
 
-  _ = each_row(:transfers, transfers_csv, ["from", "to"], row => {
+  set_aside
+}
+
+fn read_transfers(edit ledger: Ledger, text: Str) {
+  _ = each_row(:transfers, text, ["from", "to"], row => {
     ledger.add_transfer(row.required("from"), row.required("to"))
   })
+}
 
-  if not stage_order.is_empty() { ledger.order_stages(stage_order) }
-  var records = Mill.of(ledger.stages.keys(), ledger.lots)
-  if complaint is some(name) {
-    if records.count_marked(:faulty) == 0 { fail UnknownComplaint { name } }
-    records.complaint = Complaint { name, set_aside }
-  }
+fn Options.lot_columns(self) -> List<Str> {
+  var needed: List<Str> = ["lot", "stage", "result"]
+  if @complaint is not none { needed.push("complaint") }
+  if @has_tags { needed.push("tag") }
+  needed
+}
 
-  records
+fn Options.stage_in(self, row: Row) -> Text {
+  name = row.required("stage")
+  if not @stage_order.is_empty() and not @stage_order.has(name) { fail Problem.unknown_stage(name) }
+  name
+}
+
+fn Options.tag_in(self, row: Row) -> Text? {
+  if not @has_tags { return none }
+  tag = row.value("tag")
+  if tag.is_empty() { none } else { tag }
+}
+
+fn Options.counted_mark(self, row: Row, recorded: Mark) -> Mark {
+  chosen = @complaint else return recorded
+  mark_under(chosen, recorded, row.value("complaint"))
 }
 
 // How a lot counts while the `chosen` complaint is followed, given its own mark and complaint.
@@ -77,12 +101,7 @@ fn mark_under(chosen: Str, recorded: Mark, complaint: Str) -> Mark {
   if recorded == :faulty and not is_chosen { :unmarked } else { recorded }
 }
 
-fn tag_in(row: Row) -> Text? {
-  tag = row.value("tag")
-  if tag.is_empty() { none } else { tag }
-}
-
-fn mark_in(row: Row) -> Mark {
+fn recorded_mark(row: Row) -> Mark {
   word = row.value("result")
   match word.lower_ascii() {
     "" => :unmarked

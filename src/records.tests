@@ -18,7 +18,8 @@ test "stages come in the order that they're first listed" {
 }
 
 test "stages may be given in another order, and one with no lots is left out" {
-  records = read("lot,stage,result\nY,yarn,\nB,bale,\n", "from,to\n", ["bale", "blend", "yarn"])
+  options = Options { stage_order: ["bale", "blend", "yarn"] }
+  records = read("lot,stage,result\nY,yarn,\nB,bale,\n", "from,to\n", options)
   expect records.stages == ["bale", "yarn"]
   expect records.lots.map(lot => "{lot.name} {lot.stage}") == ["Y 1", "B 0"]
 }
@@ -98,8 +99,7 @@ test "the records are the same with any separator and any other column" (
     writer.write_row(extra.added_to(row, number == 0))
   }
 
-  expect read(writer.take_text(), csv_of(sample.transfers()), sample.stage_option())
-    == sample.mill()
+  expect read(writer.take_text(), csv_of(sample.transfers()), sample.options()) == sample.mill()
 }
 
 // One of a sample's two files, as a table that a test can retype.
@@ -120,8 +120,8 @@ fn Sheet.typed(self, cells: [List<Text>]) -> Text {
 // Reads the sample's records, with `text` in place of this file.
 fn Sheet.read_as(self, text: Str) -> Mill {
   match @file {
-    :lots => read(text, csv_of(@sample.transfers()), @sample.stage_option())
-    :transfers => read(@sample.lots_csv(), text, @sample.stage_option())
+    :lots => read(text, csv_of(@sample.transfers()), @sample.options())
+    :transfers => read(@sample.lots_csv(), text, @sample.options())
   }
 }
 
@@ -395,7 +395,7 @@ test "just the records with a loop are refused, by naming one" (
 ) {
   transfers = sample.transfers() + extra.filter_map(link => link.map(((a, b)) => (Int(a), Int(b))))
   recorded = Set.of(transfers).map(((from, to)) => "L{from}>L{to}")
-  records = read(sample.lots_csv(), csv_of(transfers), sample.stage_option()) catch Loop(found) {
+  records = read(sample.lots_csv(), csv_of(transfers), sample.options()) catch Loop(found) {
     names = found.names
     expect not names.is_empty() and Set.of(names).size == names.size
     for at, name in names { expect recorded.has("{name}>{names[(at + 1) % names.size]}") }
@@ -429,12 +429,12 @@ test "choosing a complaint gives the same lots as blanking the other faulty mark
 }
 
 test "the complaints are ignored unless one is chosen" (season: Season) {
-  expect read(season.lots_csv(), csv_of(season.sample.transfers()), season.sample.stage_option())
+  expect read(season.lots_csv(), csv_of(season.sample.transfers()), season.sample.options())
     == season.as_recorded().mill()
 }
 
 fn faulty_under(complaint: Str, lots_csv: Str) -> List<Text> {
-  records = read(lots_csv, "from,to\n", complaint: complaint)
+  records = read(lots_csv, "from,to\n", Options { complaint: complaint })
   records.lots.filter(lot => lot.mark == :faulty).map(lot => copy lot.name)
 }
 
@@ -477,16 +477,18 @@ test "a bad column of complaints is refused just if a complaint is chosen" {
 
 test "a mistake in the records is reported before a complaint that no lot has" {
   lots = "lot,stage,result,complaint\nB,bale,,\nY,yarn,faulty,neps\n"
-  expect read(lots, "from,to\nB,Z\n", complaint: "slubs") fails BadRecord { .. }
-  expect read(lots, "from,to\nB,Y\nY,B\n", complaint: "slubs") fails Loop { .. }
-  expect read(lots, "from,to\nB,Y\n", complaint: "slubs") fails UnknownComplaint { name: "slubs" }
+  expect read(lots, "from,to\nB,Z\n", Options { complaint: "slubs" }) fails BadRecord { .. }
+  expect read(lots, "from,to\nB,Y\nY,B\n", Options { complaint: "slubs" }) fails Loop { .. }
+  expect read(lots, "from,to\nB,Y\n", Options { complaint: "slubs" }) fails UnknownComplaint {
+    name: "slubs",
+  }
 }
 
 const tagged_lots =
   "lot,stage,result,tag\nB,bale,,0412-a\nM,blend,,\nY,yarn,good,Y\nC,cone,,PAL-9\n"
 
 fn read_tagged(lots_csv: Str, transfer_rows: Str = "") -> Mill {
-  read(lots_csv, "from,to\n{transfer_rows}", has_tags: true)
+  read(lots_csv, "from,to\n{transfer_rows}", Options { has_tags: true })
 }
 
 test "a transfer that's given by name and again by tag counts once" {
@@ -561,7 +563,7 @@ fn answer_with(blank: Str, season: Season, file: File, row: Int, column: Int?) -
       .join("\n")
   })
 
-  :accepted(read(texts[0], texts[1], complaint: "neps", has_tags: true) catch e {
+  :accepted(read(texts[0], texts[1], Options { complaint: "neps", has_tags: true }) catch e {
     return match e {
       BadRecord(bad) => :refused(bad)
       UnknownComplaint(_) => :no_complaint
