@@ -13,6 +13,9 @@ import ./layout { Grid }
 const lane_width = 14
 const reference_gap = 6
 
+// A stage's name is on a tab, just before its band's first lane.
+pub const tab_width = 18
+
 pub data Rectangle { x: Int, y: Int, width: Int, height: Int }
 
 pub fn Rectangle.right(self) -> Int { @x + @width }

@@ -4,14 +4,14 @@ import ./geometry { Rectangle }
 import ./highlights { Highlight }
 import ./mill { Mill }
 import ./report { Verdict }
-import ./svg
+import ./svg { line_height }
 import ./tracing { Finding }
 
 const max_listed = 20
-const line_height = 17
 const padding = 16
 const swatch_size = 14
 const indent = 22
+const baseline = 11  // below the top of a line
 
 // A blank swatch only indents its line.
 type Swatch = square(Text) | disc(Text) | blank
@@ -91,11 +91,10 @@ pub fn Panel.width(self) -> Int {
 
 pub fn Panel.height(self) -> Int { @lines.size * line_height + 2 * padding }
 
-pub fn Panel.shapes(self, left: Int, top: Int) -> List<Html> {
-  frame = Rectangle { x: left, y: top, width: @width(), height: @height() }
+pub fn Panel.shapes(self, frame: Rectangle) -> List<Html> {
   var shapes: List<Html> = [svg.rectangle("panel", frame)]
   for at, line in @lines {
-    (x, y) = (left + padding, top + padding + at * line_height)
+    (x, y) = (frame.x + padding, frame.y + padding + at * line_height)
     place = Rectangle { x, y, width: swatch_size, height: swatch_size }
     match line.swatch {
       some(:square(class)) => shapes.push(svg.mark(class, place, false, line.words))
@@ -104,7 +103,7 @@ pub fn Panel.shapes(self, left: Int, top: Int) -> List<Html> {
     }
 
     if not line.words.is_empty() {
-      shapes.push(svg.text(line.class, x + line.indent(), y + 11, line.words))
+      shapes.push(svg.text(line.class, x + line.indent(), y + baseline, line.words))
     }
   }
 

@@ -2,22 +2,21 @@
 import markup
 import ./direction
 import ./excerpt { Excerpt }
-import ./geometry { Band, Rectangle, Span }
+import ./geometry { Band, Rectangle, Span, tab_width }
 import ./highlights { Highlight }
 import ./layout { Grid }
 import ./mill { Mill }
 import ./ordering
+import ./page { Page, staircase_left }
 import ./panel { Panel }
 import ./report
 import ./svg
 import ./tracing { Finding }
 
-const title = "Cotton lot staircase"
-const margin = 24
-const line_height = 17
-const name_padding = 6
-const tab_width = 18
-const stage_colors = 6  // as in style.html
+const name_padding = 6   // from the end of a name's box to its text
+const plate_gap = 2      // from the end of a name's box to its plate
+const baseline_drop = 4  // from the middle of a plate to its text's baseline
+const stage_colors = 6   // as in style.html
 
 // The whole mill, what's been found out about each of its lots, and the part that's shown.
 type Subject {
@@ -55,49 +54,31 @@ fn draw_subject(subject: Subject) -> Text {
       and bands.get(number + 1) == targets
   }
 
-  records = subject.records
-  shown = subject.shown
-  var lines = report.opening(records)
-  if records.complaint is not none { lines.push(report.showing(shown.part, records)) }
-
-  grids = layout.grids(shown.part, ordering.ranks(shown.part))
-  staircase_top = 100 + (lines.size - 1) * line_height
-  bands = geometry.bands(grids, margin, staircase_top, (number, lots) => {
+  part = subject.shown.part
+  page = Page { header: header_lines(subject) }
+  grids = layout.grids(part, ordering.ranks(part))
+  bands = geometry.bands(grids, staircase_left, page.staircase_top(), (number, lots) => {
     name_length(subject, number, lots)
   })
 
-  var shapes: List<Html> = [svg.text("title", margin, 40, title)]
-  for at, line in lines {
-    shapes.push(svg.text("", margin, 60 + at * line_height, line))
-  }
+  panel = Panel(subject.records, subject.found, subject.highlights)
+  panel_frame = page.frame_for(panel, bands)
 
+  var shapes = page.header_shapes()
   for number, grid in grids {
-    (sources, targets) = (bands[number], bands[number + 1])
-    add_grid(edit shapes, sources, targets)
-    add_routes(edit shapes, subject, sources, sources.lots.size, targets.own_lanes())
-    add_routes(edit shapes, subject, targets, targets.first_reference, sources.all_lanes())
-    add_cells(edit shapes, subject, grid, sources, targets)
+    add_grid(edit shapes, subject, grid, bands[number], bands[number + 1])
   }
 
-  for number, band in bands {
-    if number > 0 {
-      add_stage_tab(edit shapes, records, shown.stage_origins[number - 1], band)
-    }
+  for number, band in bands { add_names(edit shapes, subject, number, band) }
+  shapes.append(panel.shapes(panel_frame))
+  page.document(shapes, bands, panel_frame)
+}
 
-    for position in 0..band.lots.size { add_name(edit shapes, subject, band, position) }
-  }
-
-  aside = Panel(records, subject.found, subject.highlights)
-  panel_top = staircase_top - tab_width
-  panel_bottom = panel_top + aside.height()
-  panel_left = geometry.clear_from(bands, panel_bottom + tab_width + margin) + margin
-  shapes.append(aside.shapes(panel_left, panel_top))
-
-  last = bands[bands.size - 1]
-  corner = last.names_box()
-  var right = max(corner.right(), panel_left + aside.width())
-  for line in lines { right = max(right, margin + svg.text_length(line)) }
-  svg.document(right + margin, max(corner.bottom(), panel_bottom) + margin, title, shapes)
+fn header_lines(subject: Subject) -> List<Text> {
+  records = subject.records
+  var lines = report.opening(records)
+  if records.complaint is not none { lines.push(report.showing(subject.shown.part, records)) }
+  lines
 }
 
 fn name_length(subject: Subject, band_number: Int, lots: [Size]) -> Size {
@@ -127,8 +108,18 @@ fn caption(subject: Subject, index: Size) -> Text {
   "{direction.closed(lot.name)}{mark}{count}"
 }
 
+fn add_grid(edit shapes: List<Html>, subject: Subject, grid: Grid, sources: Band, targets: Band) {
+  proved require geometry.is_sound(sources) and geometry.is_sound(targets)
+  proved require geometry.cross_in(grid, sources, targets)
+
+  add_background(edit shapes, sources, targets)
+  add_routes(edit shapes, subject, sources, sources.lots.size, targets.own_lanes())
+  add_routes(edit shapes, subject, targets, targets.first_reference, sources.all_lanes())
+  add_cells(edit shapes, subject, grid, sources, targets)
+}
+
 // The background of the grid where two bands cross, with a hairline between its lanes.
-fn add_grid(edit shapes: List<Html>, sources: Band, targets: Band) {
+fn add_background(edit shapes: List<Html>, sources: Band, targets: Band) {
   proved require geometry.is_sound(sources) and geometry.is_sound(targets)
   proved require sources.is_rows != targets.is_rows
   claim before svg.rectangle(_, at) { geometry.is_inside(at, geometry.grid_box(sources, targets)) }
@@ -191,6 +182,15 @@ fn add_cells(edit shapes: List<Html>, subject: Subject, grid: Grid, sources: Ban
   }
 }
 
+// The first band has no stage of its own, and so no tab. It only holds references.
+fn add_names(edit shapes: List<Html>, subject: Subject, band_number: Int, band: Band) {
+  if band_number > 0 {
+    add_stage_tab(edit shapes, subject.records, subject.shown.stage_origins[band_number - 1], band)
+  }
+
+  for position in 0..band.lots.size { add_name(edit shapes, subject, band, position) }
+}
+
 fn stage_class(stage: Int) -> Text { "stage{stage % stage_colors}" }
 
 // The stage's name, just before its first lot's.
@@ -248,15 +248,17 @@ fn add_name(edit shapes: List<Html>, subject: Subject, band: Band, position: Int
 
 // The box behind a name, which leaves a little room around it.
 fn plate_in(band: Band, lane: Span) -> Rectangle {
-  along = Span { start: band.names.start + 2, end: band.names.end - 2 }
+  along = Span { start: band.names.start + plate_gap, end: band.names.end - plate_gap }
   band.rectangle(Span { start: lane.start + 1, end: lane.end }, along)
 }
 
 fn text_on(plate: Rectangle, band: Band, class: Str, words: Str) -> Html {
-  inset = name_padding - 2
+  inset = name_padding - plate_gap
+  thickness = if band.is_rows { plate.height } else { plate.width }
+  baseline = thickness / 2 + baseline_drop
   if band.is_rows {
-    svg.text(class, plate.x + inset, plate.y + plate.height / 2 + 4, words)
+    svg.text(class, plate.x + inset, plate.y + baseline, words)
   } else {
-    svg.upright_text(class, plate.x + plate.width / 2 + 4, plate.bottom() - inset, words)
+    svg.upright_text(class, plate.x + baseline, plate.bottom() - inset, words)
   }
 }

@@ -5,6 +5,8 @@ import ./geometry { Rectangle }
 
 const style: Html = embed "style.html"
 
+pub const line_height = 17
+
 // Text is set in a fixed-width font, so that its length is known without measuring it.
 pub fn text_length(text: Str) -> Int { (unicode.display_width(text) * 67).ceil_div(10) }
 
