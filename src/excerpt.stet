@@ -80,15 +80,15 @@ fn cut_out(records: Mill, lot_origins: [Size]) -> Excerpt {
   var stage_origins = lot_origins.map(lot => records.lots[lot].stage).sorted()
   stage_origins.dedup()
 
-  lot_places = places_in(lot_origins, records.lots.size)
-  stage_places = places_in(stage_origins, records.stages.size)
-  lots = lot_origins.map(origin => renumbered(records.lots[origin], lot_places, stage_places))
+  lot_places = partial_inverse(lot_origins, records.lots.size)
+  stage_places = partial_inverse(stage_origins, records.stages.size)
+  lots = lot_origins.map(origin => lot_in_part(records.lots[origin], lot_places, stage_places))
   stages = stage_origins.map(origin => copy records.stages[origin])
   Excerpt { part: Mill { stages, lots }, lot_origins: copy lot_origins, stage_origins }
 }
 
 // For each index below `count`, where it is in `kept`, if it's there.
-fn places_in(kept: [Size], count: Size) -> List<Size?> {
+fn partial_inverse(kept: [Size], count: Size) -> List<Size?> {
   claim result.size == count
   claim every index, place in result {
     if place is some(at) { kept.get(at) == index } else { not kept.has(index) }
@@ -99,7 +99,7 @@ fn places_in(kept: [Size], count: Size) -> List<Size?> {
   places
 }
 
-fn renumbered(lot: Lot, lot_places: [Size?], stage_places: [Size?]) -> Lot {
+fn lot_in_part(lot: Lot, lot_places: [Size?], stage_places: [Size?]) -> Lot {
   stage = stage_places[lot.stage] else panic("a lot's stage is kept with it")
   Lot { ..lot, stage, sources: lot.sources.filter_map(source => lot_places[source]) }
 }

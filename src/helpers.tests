@@ -84,7 +84,7 @@ pub fn Sample.is_suspect(self, lot: Int) -> Bool {
 
 pub fn Sample.good_count(self, lot: Int) -> Int { @marked(:good).count(to => @descends(lot, to)) }
 
-pub fn Sample.complaints_at(self, lot: Int) -> Int {
+pub fn Sample.faulty_lots_at(self, lot: Int) -> Int {
   @marked(:faulty).count(to => to == lot or @descends(lot, to))
 }
 
@@ -94,14 +94,14 @@ pub fn Sample.listed(self) -> List<Int> {
   suspects = lots.filter(lot => @is_suspect(lot))
   sources = lots.filter(lot => @marked(:faulty).any(to => @descends(lot, to)))
   nearest =
-    sources.filter(lot => sources.all(other => @complaints_at(other) <= @complaints_at(lot)))
+    sources.filter(lot => sources.all(other => @faulty_lots_at(other) <= @faulty_lots_at(lot)))
   listed = if suspects.is_empty() { nearest } else { suspects }
   listed.sorted_by(lot => (@good_count(lot), -@step_of(lot), lot))
 }
 
 // A lot's row in the table of suspects, with one space between columns.
 pub fn Sample.table_row(self, lot: Int) -> Text {
-  "L{lot} {@stage_of(lot)} {@complaints_at(lot)} of {@marked(:faulty).size} {@good_count(lot)}"
+  "L{lot} {@stage_of(lot)} {@faulty_lots_at(lot)} of {@marked(:faulty).size} {@good_count(lot)}"
 }
 
 pub fn Sample.headline(self) -> Text {

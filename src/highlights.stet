@@ -54,7 +54,7 @@ pub fn of_lots(records: Mill, found: [Finding]) -> List<Highlight> {
     }
 
     var route = Emphasis.plain
-    if tracing.complaints_explained(lot, found[index]) > 0 {
+    if tracing.faulty_lots_explained(lot, found[index]) > 0 {
       route = stronger(blame, :involved)
       for source in lot.sources { route = stronger(route, highlights[source].route) }
     }

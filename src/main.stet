@@ -135,7 +135,7 @@ fn deliver(output: Str, options: Options) {
 fn run(command: Command) {
   match command {
     :draw(options) => deliver(picture.draw(load(options)), options)
-    :suspects(options) => deliver(report.text(load(options)), options)
+    :suspects(options) => deliver(report.suspect_list(load(options)), options)
     :hold(options) => deliver(report.hold_list(load(options)), options)
   }
 }

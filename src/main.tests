@@ -146,14 +146,14 @@ test "each kind of bad lot has its own message, and nothing is drawn" with scena
   })
 }
 
-const two_complaints = "lot,stage,result\nB1,bale,\nB2,bale,\nY1,yarn,faulty\nY2,yarn,faulty\n"
+const two_faulty_yarns = "lot,stage,result\nB1,bale,\nB2,bale,\nY1,yarn,faulty\nY2,yarn,faulty\n"
 
 const swallows =
   "a quote here would swallow a row, so spell out a ditto mark, or put a note on one line"
 
 test "ditto marks are refused where the first one opens a cell" with scenarios {
   transfers = "from,to,notes\nB2,Y1,night shift\nB1,Y1,\"\nB1,Y2,\"\nB2,Y2,\n"
-  expect run_on("suspects", two_complaints, transfers)
+  expect run_on("suspects", two_faulty_yarns, transfers)
     == refusal(1, "transfers.csv: line 3: {swallows}")
 }
 
@@ -169,7 +169,7 @@ test "a note may run over lines that couldn't be rows" with scenarios {
 
     """
 
-  expect run_on("suspects", two_complaints, transfers) == CommandResult { stdout: expected }
+  expect run_on("suspects", two_faulty_yarns, transfers) == CommandResult { stdout: expected }
 }
 
 test "a lot that's listed again under a name that looks alike is refused" with scenarios {
@@ -280,7 +280,7 @@ test "other text outside quotes is refused with its line" with scenarios {
     ("Y\"2", "an unquoted cell contains a quote"),
   )
 
-  expect run_on("suspects", two_complaints, "from,to\nB1, \"Y1\"\nB2, \"Y1\" \nB1, {cell}\n")
+  expect run_on("suspects", two_faulty_yarns, "from,to\nB1, \"Y1\"\nB2, \"Y1\" \nB1, {cell}\n")
     == refusal(1, "transfers.csv: line 4: {message}")
 }
 

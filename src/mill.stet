@@ -73,14 +73,14 @@ pub fn Mill.of(stages: [Text], lots: [Lot]) -> Mill {
     fail Loop { names: cycle.nodes.reversed().map(index => copy lots[index].name) }
   }
 
-  new_index = positions_in(order)
-  sorted = order.map(index => renumbered(lots[index], new_index))
+  new_index = inverse(order)
+  sorted = order.map(index => with_sources_moved(lots[index], new_index))
   proof names_stay_distinct(lots, sorted, new_index)
   Mill { stages: copy stages, lots: sorted }
 }
 
-// Where each index is in `order`.
-fn positions_in(order: [u32]) -> List<Size> {
+// Where each index is in `order`, which has them all.
+fn inverse(order: [u32]) -> List<Size> {
   proved require every index in 0..order.size {
     any listed in order { listed == index }
   }
@@ -94,7 +94,7 @@ fn positions_in(order: [u32]) -> List<Size> {
   positions
 }
 
-fn renumbered(lot: Lot, new_index: [Size]) -> Lot {
+fn with_sources_moved(lot: Lot, new_index: [Size]) -> Lot {
   claim is_same_lot(lot, result, new_index)
 
   var sources = lot.sources.map(source => new_index[source]).sorted()

@@ -233,7 +233,7 @@ test "words stay in order in the picture and the report, in any alphabet" (
     if line.starts_with("<text") { expect keeps_its_order(line) }
   }
 
-  for line in report.text(renamed).lines() { expect keeps_its_order(line) }
+  for line in report.suspect_list(renamed).lines() { expect keeps_its_order(line) }
   for line in report.hold_list(renamed).lines() { expect keeps_its_order(line) }
 }
 
@@ -283,7 +283,7 @@ fn route_class(sample: Sample, from: Int, to: Int) -> Str {
   }
 }
 
-test "a cell's color says which routes to the complaints it's on" (sample: Sample) {
+test "a cell's color says which routes to the faulty lots it's on" (sample: Sample) {
   seen = look_at(draw(sample.mill()))
   for cell in seen.cells {
     (source, target) = seen.ends_of(cell)
@@ -431,7 +431,7 @@ test "a complaint's picture has every route into its lots, and every lot to hold
   sample = season.blanked()
   picture = draw(season.mill())
   for (from, to) in sample.transfers() {
-    if sample.complaints_at(to) > 0 { expect picture.count(">L{from} went into L{to}<") == 1 }
+    if sample.faulty_lots_at(to) > 0 { expect picture.count(">L{from} went into L{to}<") == 1 }
   }
 
   labels = look_at(picture).labels

@@ -37,7 +37,7 @@ pub fn verdict(records: Mill, found: [Finding]) -> Verdict {
 
   spec lots = records.lots
   spec has_suspect = any lot in 0..lots.size { tracing.is_common_source(lots, lot) }
-  spec has_complaint = any lot in lots { lot.mark == :faulty }
+  spec has_faulty_lot = any lot in lots { lot.mark == :faulty }
 
   // If there are common sources, they're what's listed and counted.
   claim if has_suspect {
@@ -46,12 +46,12 @@ pub fn verdict(records: Mill, found: [Finding]) -> Verdict {
   }
 
   // Otherwise the headline says so, and a near miss can't be taken for a suspect.
-  claim if has_complaint and not has_suspect {
+  claim if has_faulty_lot and not has_suspect {
     tracing.lists_once(result.lots, lots.size, lot => tracing.is_nearest(lots, found, lot))
       and result.headline == "No common suspect"
   }
 
-  claim if not has_complaint {
+  claim if not has_faulty_lot {
     result.lots.is_empty() and result.headline == "No complaints"
   }
 
@@ -82,14 +82,14 @@ pub fn verdict(records: Mill, found: [Finding]) -> Verdict {
 
 // A line of titles and then a line for each of `lots`, in columns.
 pub fn lot_table(records: Mill, found: [Finding], lots: [Size]) -> Text {
-  complaints = records.count_marked(:faulty).with_commas()
+  faulty_total = records.count_marked(:faulty).with_commas()
   var rows: List<[Text; 4]> = [["lot", "stage", "faulty lots", "good descendants"]]
   for index in lots {
     lot = records.lots[index]
     rows.push([
       direction.closed(lot.name),
       direction.closed(records.stages[lot.stage]),
-      "{tracing.complaints_explained(lot, found[index]).with_commas()} of {complaints}",
+      "{tracing.faulty_lots_explained(lot, found[index]).with_commas()} of {faulty_total}",
       found[index].good_count.with_commas(),
     ])
   }
@@ -176,7 +176,7 @@ fn heading(records: Mill, found: [Finding], conclusion: Str) -> Text {
   lines
 }
 
-pub fn text(records: Mill) -> Text {
+pub fn suspect_list(records: Mill) -> Text {
   found = tracing.findings(records)
   Verdict { headline, advice, lots } = verdict(records, found)
   above = heading(records, found, "{headline}. {advice}")
@@ -184,7 +184,7 @@ pub fn text(records: Mill) -> Text {
 }
 
 pub fn hold_list(records: Mill) -> Text {
-  if records.count_marked(:faulty) == 0 { return text(records) }
+  if records.count_marked(:faulty) == 0 { return suspect_list(records) }
 
   found = tracing.findings(records)
   held = holds.to_hold(records, found)

@@ -1,15 +1,15 @@
 import ./helpers { Sample, Season, mill_of, single_spaced }
 
-test "without a complaint there's nothing to follow" {
-  expect text(mill_of("B:bale Y:yarn:good", "B>Y")) == """
+test "without a faulty lot there's nothing to follow" {
+  expect suspect_list(mill_of("B:bale Y:yarn:good", "B>Y")) == """
     2 lots in 2 stages, and 1 transfer. Marked: 0 faulty, 1 good.
     No complaints. Mark a lot as faulty to follow it back.
 
     """
 }
 
-test "a complaint may have no recorded source" {
-  expect text(mill_of("Y:yarn:faulty", "")) == """
+test "a faulty lot may have no recorded source" {
+  expect suspect_list(mill_of("Y:yarn:faulty", "")) == """
     1 lot in 1 stage, and 0 transfers. Marked: 1 faulty, 0 good.
     No common suspect. No source is recorded for any faulty lot.
     Faulty Y has no recorded source.
@@ -18,13 +18,13 @@ test "a complaint may have no recorded source" {
 }
 
 test "a lot with no source is named as it is in the tables" {
-  expect text(mill_of("عقد:yarn:faulty", ""))
+  expect suspect_list(mill_of("عقد:yarn:faulty", ""))
     .ends_with("Faulty عقد\u{200e} has no recorded source.\n")
 }
 
 test "without a common suspect, the nearest misses are listed as such" {
   lots = "A:bale B:bale C:bale F1:yarn:faulty F2:yarn:faulty F3:yarn:faulty G:yarn:good"
-  expect text(mill_of(lots, "A>F1 A>F2 A>G B>F2 B>F3 C>F1")) == """
+  expect suspect_list(mill_of(lots, "A>F1 A>F2 A>G B>F2 B>F3 C>F1")) == """
     7 lots in 2 stages, and 6 transfers. Marked: 3 faulty, 1 good.
     No common suspect. No source leads to every faulty lot. These lead to the most.
 
@@ -35,8 +35,8 @@ test "without a common suspect, the nearest misses are listed as such" {
     """
 }
 
-test "a faulty suspect accounts for its own complaint" {
-  expect text(mill_of("Y:yarn:faulty C:cone:faulty", "Y>C")) == """
+test "a faulty suspect accounts for itself" {
+  expect suspect_list(mill_of("Y:yarn:faulty C:cone:faulty", "Y>C")) == """
     2 lots in 2 stages, and 1 transfer. Marked: 2 faulty, 0 good.
     1 common suspect. Each leads to every faulty lot. The fewer good descendants, the likelier.
 
@@ -47,7 +47,7 @@ test "a faulty suspect accounts for its own complaint" {
 }
 
 test "the report matches a slow model" (sample: Sample) {
-  report = text(sample.mill())
+  report = suspect_list(sample.mill())
   lines = report.lines()
   numbers = lines[0].words().filter_map(word => word.to_int())
   expect numbers == [
@@ -69,8 +69,9 @@ test "a complaint's line follows the summary, and the rest is as if the others w
 ) {
   count = season.set_aside().size
   line = "Complaint: Neps. Set aside: {count} other faulty lot{if count == 1 { "" } else { "s" }}."
-  (first, some(rest)) = text(season.blanked().mill()).cut('\n') else panic("there's a summary")
-  expect text(season.mill()) == "{first}\n{line}\n{rest}"
+  (first, some(rest)) =
+    suspect_list(season.blanked().mill()).cut('\n') else panic("there's a summary")
+  expect suspect_list(season.mill()) == "{first}\n{line}\n{rest}"
 }
 
 test "a complaint's name and number are written as the others are" {
@@ -82,9 +83,9 @@ test "a complaint's name and number are written as the others are" {
   expect opening(records)[1] == "Complaint: عقد\u{200e}. Set aside: 1,200 other faulty lots."
 }
 
-test "without a complaint, the hold list says what the list of suspects does" {
+test "without a faulty lot, the hold list says what the list of suspects does" {
   records = mill_of("B:bale Y:yarn:good", "B>Y")
-  expect hold_list(records) == text(records)
+  expect hold_list(records) == suspect_list(records)
 }
 
 test "the hold list's numbers have commas, and its columns go by the names' widths" {

@@ -214,7 +214,7 @@ pub fn findings(records: Mill) -> List<Finding> {
   spec lots = records.lots
   claim are_findings(result, lots)
 
-  complaints = records.count_marked(:faulty)
+  faulty_total = records.count_marked(:faulty)
   faulty = descendant_counts(records, :faulty)
   good = descendant_counts(records, :good)
   var found = List<Finding>()
@@ -222,7 +222,7 @@ pub fn findings(records: Mill) -> List<Finding> {
     invariant found.size == index
 
     proof count_is_full(lots, index, lots.size)
-    others = complaints - Int(lot.mark == :faulty)
+    others = faulty_total - Int(lot.mark == :faulty)
     is_suspect = others > 0 and faulty[index] == others
     found.push(Finding { faulty_count: faulty[index], good_count: good[index], is_suspect })
   }
@@ -254,7 +254,7 @@ pub spec fn is_ranked(listed: [Size], lots: [Lot], found: [Finding]) -> Bool {
 }
 
 // Good yarn speaks for a lot, so the fewer good descendants it has, the likelier it is. Among
-// equals, a later stage is nearer to the complaints, and comes first.
+// equals, a later stage is nearer to the faulty lots, and comes first.
 fn likeliest_first(records: Mill, found: [Finding], lots: [Size]) -> List<Size> {
   claim is_permutation(result, lots)
   claim if every lot in lots { lot < records.lots.size and lot < found.size } {
@@ -274,8 +274,8 @@ pub fn ranked_suspects(records: Mill, found: [Finding]) -> List<Size> {
   likeliest_first(records, found, records.indexes().filter(lot => found[lot].is_suspect))
 }
 
-// How many complaints a fault in this lot would account for, including one about the lot itself.
-pub fn complaints_explained(lot: Lot, found: Finding) -> Int {
+// How many faulty lots a fault in this lot would account for, including the lot itself.
+pub fn faulty_lots_explained(lot: Lot, found: Finding) -> Int {
   found.faulty_count + Int(lot.mark == :faulty)
 }
 
@@ -283,7 +283,7 @@ spec fn accounts_for(lots: [Lot], found: [Finding], lot: Int) -> Int {
   (found.get(lot)?.faulty_count else 0) + Int(is_marked(lots, lot, :faulty))
 }
 
-// Whether a lot went into a faulty one, and no other that did so accounts for more complaints.
+// Whether a lot went into a faulty one, and no other that did so accounts for more faulty lots.
 pub spec fn is_nearest(lots: [Lot], found: [Finding], lot: Int) -> Bool {
   0 <= lot < found.size and found[lot].faulty_count > 0 and every other in 0..found.size {
     if found[other].faulty_count > 0 {
@@ -292,7 +292,7 @@ pub spec fn is_nearest(lots: [Lot], found: [Finding], lot: Int) -> Bool {
   }
 }
 
-// The sources that account for the most complaints, for when none accounts for all.
+// The sources that account for the most faulty lots, for when none accounts for all.
 pub fn near_misses(records: Mill, found: [Finding]) -> List<Size> {
   require found.size == records.lots.size
   claim lists_once(result, found.size, lot => is_nearest(records.lots, found, lot))
@@ -300,7 +300,7 @@ pub fn near_misses(records: Mill, found: [Finding]) -> List<Size> {
 
   sources = records.indexes().filter(lot => found[lot].faulty_count > 0)
   most =
-    sources.map(lot => complaints_explained(records.lots[lot], found[lot])).max() else return []
+    sources.map(lot => faulty_lots_explained(records.lots[lot], found[lot])).max() else return []
   prove every lot in 0..found.size { sources.has(lot) == (found[lot].faulty_count > 0) }
   prove every lot in sources { accounts_for(records.lots, found, lot) <= most }
   prove any lot in sources { accounts_for(records.lots, found, lot) == most }
@@ -309,7 +309,7 @@ pub fn near_misses(records: Mill, found: [Finding]) -> List<Size> {
       == (found[lot].faulty_count > 0 and accounts_for(records.lots, found, lot) == most)
   }
 
-  nearest = sources.filter(lot => complaints_explained(records.lots[lot], found[lot]) == most)
+  nearest = sources.filter(lot => faulty_lots_explained(records.lots[lot], found[lot]) == most)
   prove lists_once(nearest, found.size, lot => is_nearest(records.lots, found, lot))
   likeliest_first(records, found, nearest)
 }

@@ -22,7 +22,7 @@ test "fewer good descendants come first, then later stages, then names" {
   expect suspects(lots, "A>M B>M C>M M>F A>G") == ["M 0", "B 0", "C 0", "A 1"]
 }
 
-test "there's no suspect without a complaint, or without a common source" {
+test "there's no suspect without a faulty lot, or without a common source" {
   expect suspects("B:bale G:yarn:good", "B>G") == []
   expect suspects("A:bale B:bale F1:yarn:faulty F2:yarn:faulty", "A>F1 B>F2") == []
   expect suspects("B:bale F1:yarn:faulty F2:yarn:faulty", "B>F1") == []
