@@ -2,12 +2,20 @@
 import unicode
 import ./helpers { Sample, Season, mill_of, single_spaced }
 
-data Shape { classes: List<Text>, at: Rectangle }
+// A rectangle, with the radius of its corners and the words that show when you point at it.
+data Shape { classes: List<Text>, at: Rectangle, radius: Int, tip: Text? }
+
+// A line of text, where it starts, and the shape that's drawn just before it, such as its plate.
+data Writing { classes: List<Text>, words: Text, x: Int, y: Int, is_upright: Bool, shape: Shape? }
 
 // A lot's name, and the box behind it.
 data Label { name: Text, caption: Text, plate: Shape, is_row: Bool, is_reference: Bool }
 
-data Seen { page: Rectangle, labels: List<Label>, cells: List<Shape> }
+// One part of the page, in the order that it's drawn.
+data Layer { shapes: List<Shape> = [], texts: List<Writing> = [] }
+
+// The panel is drawn last, beginning with its frame. `body` is all that comes before it.
+data Seen { page: Rectangle, body: Layer, panel: Layer, labels: List<Label>, cells: List<Shape> }
 
 fn attribute(line: Str, name: Str) -> Str {
   (_, rest) = line.cut_text(" {name}='")
@@ -16,11 +24,13 @@ fn attribute(line: Str, name: Str) -> Str {
 
 fn number(line: Str, name: Str) -> Int { attribute(line, name).to_int() else panic("not a number") }
 
-fn words_in(line: Str) -> Str {
-  line.trim_suffix("</text>").cut('>').1 else panic("a tag ends")
+fn classes_in(line: Str) -> List<Text> { attribute(line, "class").words().map(word => "{word}") }
+
+fn tip_in(line: Str) -> Str? {
+  (try line.cut_text("<title>").1).strip_suffix("</title></rect>")
 }
 
-fn shape(line: Str) -> Shape {
+fn shape_in(line: Str) -> Shape {
   at = Rectangle {
     x: number(line, "x"),
     y: number(line, "y"),
@@ -28,7 +38,45 @@ fn shape(line: Str) -> Shape {
     height: number(line, "height"),
   }
 
-  Shape { classes: attribute(line, "class").words().map(word => "{word}"), at }
+  Shape {
+    classes: classes_in(line),
+    at,
+    radius: if line.contains(" rx='") { number(line, "rx") } else { 0 },
+    tip: tip_in(line),
+  }
+}
+
+fn writing_in(line: Str, take shape: Shape?) -> Writing {
+  Writing {
+    classes: classes_in(line),
+    words: line.trim_suffix("</text>").cut('>').1 else panic("a tag ends"),
+    x: number(line, "x"),
+    y: number(line, "y"),
+    is_upright: line.contains("rotate"),
+    shape,
+  }
+}
+
+fn Writing.shape_before(self) -> Shape { @shape else panic("no shape comes before {@words}") }
+
+fn Layer.shapes_of(self, class: Str) -> List<Shape> {
+  @shapes.filter(shape => shape.classes.has(class))
+}
+
+fn Layer.texts_of(self, class: Str) -> List<Writing> {
+  @texts.filter(text => text.classes.has(class))
+}
+
+fn label_of(text: Writing) -> Label {
+  plate = text.shape_before()
+  expect overlap(plate.at, Rectangle { x: text.x, y: text.y, width: 1, height: 1 })
+  Label {
+    name: text.words.cut(' ').0,
+    caption: text.words,
+    plate,
+    is_row: not text.is_upright,
+    is_reference: text.classes.has("borrowed"),
+  }
 }
 
 fn look_at(picture: Str) -> Seen {
@@ -40,30 +88,30 @@ fn look_at(picture: Str) -> Seen {
     height: number(lines[0], "height"),
   }
 
-  var seen = Seen { page, labels: [], cells: [] }
-  for at, line in lines {
-    if line.starts_with("<rect class='cell") { seen.cells.push(shape(line)) }
-    if line.starts_with("<text class='name") {
-      plate = shape(lines[at - 1])
-      expect overlap(plate.at, Rectangle {
-        x: number(line, "x"),
-        y: number(line, "y"),
-        width: 1,
-        height: 1,
-      })
+  paper_at = lines.find_where(line => line.starts_with("<rect class='page'")) else panic("no page")
+  panel_at =
+    lines.find_where(line => line.starts_with("<rect class='panel'")) else panic("no panel")
+  body = layer_of(lines[paper_at + 1..panel_at])
+  Seen {
+    page,
+    body,
+    panel: layer_of(lines[panel_at..]),
+    labels: body.texts_of("name").map(text => label_of(text)),
+    cells: body.shapes_of("cell"),
+  }
+}
 
-      caption = words_in(line)
-      seen.labels.push(Label {
-        name: caption.cut(' ').0,
-        caption,
-        plate,
-        is_row: not line.contains("rotate"),
-        is_reference: line.contains("borrowed"),
-      })
+fn layer_of(lines: [Str]) -> Layer {
+  var layer = Layer {}
+  for at, line in lines {
+    if line.starts_with("<rect") { layer.shapes.push(shape_in(line)) }
+    if line.starts_with("<text") {
+      follows_shape = at > 0 and lines[at - 1].starts_with("<rect")
+      layer.texts.push(writing_in(line, if follows_shape { shape_in(lines[at - 1]) } else { none }))
     }
   }
 
-  seen
+  layer
 }
 
 fn overlap(a: Rectangle, b: Rectangle) -> Bool {
@@ -117,19 +165,12 @@ test "a lot has one lane for both of its grids, and any other is a reference" (s
 }
 
 test "the stages are named in order, each in line with its own lots" (sample: Sample) {
-  picture = draw(sample.mill())
-  lines = picture.lines()
-  var tabs = List<(Text, Rectangle)>()
-  for at, line in lines {
-    if line.starts_with("<text class='stage-name") {
-      tabs.push((words_in(line), shape(lines[at - 1]).at))
-    }
-  }
-
-  expect tabs.map(tab => copy tab.0) == sample.drawn_stages()
-  for label in look_at(picture).labels {
+  seen = look_at(draw(sample.mill()))
+  tabs = seen.body.texts_of("stage-name")
+  expect tabs.map(tab => copy tab.words) == sample.drawn_stages()
+  for label in seen.labels {
     if label.is_reference { continue }
-    (tab, plate) = (tabs[sample.step_of(number_of(label))].1, label.plate.at)
+    (tab, plate) = (tabs[sample.step_of(number_of(label))].shape_before().at, label.plate.at)
     expect if label.is_row { tab.x == plate.x } else { tab.y == plate.y }
   }
 }
@@ -145,22 +186,17 @@ test "names and cells are on the page, and don't cover each other" (sample: Samp
 }
 
 test "a cell's tip names its two lots, and just the references are round" (sample: Sample) {
-  picture = draw(sample.mill())
-  seen = look_at(picture)
-  for line in picture.lines().filter(line => line.starts_with("<rect class='cell")) {
-    cell = shape(line)
+  seen = look_at(draw(sample.mill()))
+  for cell in seen.cells {
     (from, to) = seen.ends_of(cell)
-    expect line.ends_with("<title>{from.name} went into {to.name}</title></rect>")
-    expect (2 * number(line, "rx") == cell.at.width) == from.is_reference
+    expect cell.tip == "{from.name} went into {to.name}"
+    expect (2 * cell.radius == cell.at.width) == from.is_reference
   }
 }
 
 test "each cell is on one grid, and grids cover no name and no other grid" (sample: Sample) {
-  picture = draw(sample.mill())
-  seen = look_at(picture)
-  grids = picture.lines()
-    .filter(line => line.starts_with("<rect class='grid"))
-    .map(line => shape(line).at)
+  seen = look_at(draw(sample.mill()))
+  grids = seen.body.shapes_of("grid").map(grid => grid.at)
   for cell in seen.cells { expect grids.count(grid => overlap(grid, cell.at)) == 1 }
   for at, grid in grids {
     expect not grids[..at].any(other => overlap(grid, other))
@@ -180,7 +216,7 @@ test "each name fits in its box" (sample: Sample) {
 test "each color that the picture uses is in its style sheet" (sample: Sample) {
   picture = draw(sample.mill())
   for line in picture.lines().filter(line => line.starts_with("<rect")) {
-    expect attribute(line, "class").words().any(class => picture.contains("\n.{class} \{ fill: #"))
+    expect classes_in(line).any(class => picture.contains("\n.{class} \{ fill: #"))
   }
 }
 
@@ -229,10 +265,8 @@ test "words stay in order in the picture and the report, in any alphabet" (
     renamed.lots[index].name = "{of_lots[index].letters}-{index}"
   }
 
-  for line in draw(renamed).lines() {
-    if line.starts_with("<text") { expect keeps_its_order(line) }
-  }
-
+  seen = look_at(draw(renamed))
+  for text in seen.body.texts + seen.panel.texts { expect keeps_its_order(text.words) }
   for line in report.suspect_list(renamed).lines() { expect keeps_its_order(line) }
   for line in report.hold_list(renamed).lines() { expect keeps_its_order(line) }
 }
@@ -297,8 +331,7 @@ test "just the lanes that suspect material took are tinted" (sample: Sample) {
 
 fn expect_tints(sample: Sample, picture: Str) {
   seen = look_at(picture)
-  tints =
-    picture.lines().filter(line => line.starts_with("<rect class='route")).map(line => shape(line))
+  tints = seen.body.shapes_of("route")
   for cell in seen.cells {
     (source, target) = seen.ends_of(cell)
     under = tints.filter(tint => overlap(tint.at, cell.at)).map(tint => copy tint.classes[1])
@@ -336,30 +369,19 @@ fn mill_sized(sizes: [Int]) -> Mill {
 type StageSize = Int where 1 <= it <= 25
 
 test "the panel is on the page, and covers nothing" (first: StageSize, rest: [StageSize?; 6]) {
-  picture = draw(mill_sized([Int(first)] + rest.filter_map(size => size.map(n => Int(n)))))
-  page = look_at(picture).page
-  drawn = picture.lines()
-    .filter(line => line.starts_with("<rect") and line.contains(" x="))
-    .map(line => shape(line))
-  at = drawn.find_where(found => found.classes == ["panel"]) else panic("there's a panel")
-  frame = drawn[at].at
-  expect frame.x + frame.width <= page.width and frame.y + frame.height <= page.height
-  expect not drawn[..at].any(other => overlap(frame, other.at))
+  seen = look_at(draw(mill_sized([Int(first)] + rest.filter_map(size => size.map(n => Int(n))))))
+  frame = seen.panel.shapes[0].at
+  expect frame.x + frame.width <= seen.page.width and frame.y + frame.height <= seen.page.height
+  expect not seen.body.shapes.any(other => overlap(frame, other.at))
 }
 
 test "the panel gives the verdict, and colors each lot as the staircase does" (sample: Sample) {
-  picture = draw(sample.mill())
-  (_, some(panel)) = picture.cut_text("<rect class='panel'") else panic("there's a panel")
-  lines = panel.lines()
-  expect words_in(lines[1]) == sample.headline()
+  texts = look_at(draw(sample.mill())).panel.texts
+  expect texts[0].words == sample.headline()
 
-  var rows = List<Text>()
-  for at, line in lines {
-    if line.starts_with("<text") and words_in(line).starts_with("L") {
-      rows.push("{attribute(lines[at - 1], "class")}: {single_spaced(words_in(line))}")
-    }
-  }
-
+  rows = texts
+    .filter(text => text.words.starts_with("L"))
+    .map(text => "{text.shape_before().classes.join(" ")}: {single_spaced(text.words)}")
   expect rows == sample.listed()
     .map(lot => "{blame_class(sample, lot) else "involved"}: {sample.table_row(lot)}")
 }
@@ -382,26 +404,27 @@ test "a complaint's two lines are below the summary, on the page and clear of th
     records.complaint = mill.Complaint { name: "neps".repeat(100), set_aside: 0 }
   }
 
-  picture = draw(records)
-  (_, some(body)) = picture.cut_text("</text>\n") else panic("there's a title")
-  lines = body.lines()
-  count = lines.find_where(line => not line.starts_with("<text")) else panic("there are shapes")
-  expect count == 3 and lines[..2].map(line => "{words_in(line)}") == report.opening(records)
+  seen = look_at(draw(records))
+
+  // Just the title and the lines below it have no plate.
+  header = seen.body.texts.filter(text => text.shape is none)
+  lines = header[1..]
+  expect lines.size == 3 and lines[..2].map(line => copy line.words) == report.opening(records)
 
   sample = season.blanked()
   total = Set.of(sample.transfers()).size
-  expect words_in(lines[2])
+  expect lines[2].words
     == "Showing {sample.complaint_lots().size} of 10 lots and "
       + "{sample.complaint_transfers().size} of {total} transfer{if total == 1 { "" } else { "s" }}."
 
   var bottom = 40
-  for line in lines[..count] {
-    expect number(line, "y") >= bottom + 11
-    bottom = number(line, "y")
-    expect 10 * number(line, "x") + 66 * words_in(line).size <= 10 * look_at(picture).page.width
+  for line in lines {
+    expect line.y >= bottom + 11
+    bottom = line.y
+    expect 10 * line.x + 66 * line.words.size <= 10 * seen.page.width
   }
 
-  for line in lines.filter(line => line.starts_with("<rect")) { expect number(line, "y") > bottom }
+  for shape in seen.body.shapes + seen.panel.shapes { expect shape.at.y > bottom }
 }
 
 test "a complaint's picture has just its lots, and a cell for each transfer between them" (
@@ -438,32 +461,20 @@ test "a complaint's picture has every route into its lots, and every lot to hold
   for row in sample.held() { expect labels.any(label => number_of(label) == row.lot) }
 }
 
-// The words of each text with this class, and the classes of the shape before it.
-fn texts_of(picture: Str, class: Str) -> List<(Text, Text)> {
-  lines = picture.lines()
-  var texts = List<(Text, Text)>()
-  for at, line in lines {
-    if line.starts_with("<text class='{class}") {
-      texts.push((words_in(line), attribute(lines[at - 1], "class")))
-    }
-  }
-
-  texts
-}
-
-// The panel's lines, without their places on the page.
-fn panel_of(picture: Str) -> List<Text> {
-  (_, some(panel)) = picture.cut_text("<rect class='panel'") else panic("there's a panel")
-  panel.lines().filter(line => line.starts_with("<text")).map(line => "{words_in(line)}")
+// The words of each text with this class, and its plate's classes, without their places on the
+// page.
+fn Seen.plates_of(self, class: Str) -> List<(Text, List<Text>)> {
+  @body.texts_of(class).map(text => (copy text.words, text.shape_before().classes))
 }
 
 test "a complaint's stages, names and panel read as in the whole mill's picture" (season: Season) {
   sample = season.blanked()
-  (part, whole) = (draw(season.mill()), draw(sample.mill()))
-  expect texts_of(part, "stage-name")
-    == texts_of(whole, "stage-name").filter(tab => sample.complaint_stages().has(tab.0))
-  expect Set.of(texts_of(whole, "name")).has_all(Set.of(texts_of(part, "name")))
-  expect panel_of(part) == panel_of(whole)
+  (part, whole) = (look_at(draw(season.mill())), look_at(draw(sample.mill())))
+  expect part.plates_of("stage-name")
+    == whole.plates_of("stage-name").filter(((stage, _)) => sample.complaint_stages().has(stage))
+  expect Set.of(whole.plates_of("name")).has_all(Set.of(part.plates_of("name")))
+  expect part.panel.texts.map(text => copy text.words)
+    == whole.panel.texts.map(text => copy text.words)
 }
 
 test "a complaint's lanes are tinted as in the whole mill's picture" (season: Season) {
