@@ -3,23 +3,103 @@ import ./helpers { Sample, has_route, mill_of }
 import ./mill { Lot }
 import ./records { Options, read }
 
-// Blend n takes `bales_each` bales from number `n * step` on, and feeds three yarns of its own.
-// Both files are shuffled.
-fn shuffled_mill(seed: u64, blends: Int, bales_each: Int, step: Int) -> Mill {
-  var rng = random.new(seed), transfers = List<Text>()
-  var bales = List.filled_by((blends - 1) * step + bales_each, n => "B{n}:bale")
-  var mixes = List.filled_by(blends, n => "M{n}:blend")
-  var yarns = List.filled_by(3 * blends, n => "Y{n}:yarn")
-  for blend in 0..blends {
-    for n in 0..bales_each { transfers.push("B{blend * step + n}>M{blend}") }
-    for n in 0..3 { transfers.push("M{blend}>Y{3 * blend + n}") }
+// A season's lots, such as "B1", and its transfers, such as "B1>M1". A stage with no lots isn't in
+// its mill.
+data Spinning {
+  stages: List<Text> = ["bale", "dye", "polyester", "blend", "sliver", "roving", "yarn"],
+  lots: List<Text> = [],
+  transfers: List<Text> = [],
+}
+
+// Y is for ring yarn, and O for rotor yarn, which skips the roving.
+table stage_for(letter: Str) -> Str {
+  "B"  => "bale"
+  "D"  => "dye"
+  "P"  => "polyester"
+  "M"  => "blend"
+  "S"  => "sliver"
+  "R"  => "roving"
+  else => "yarn"
+}
+
+fn names(letter: Str, first: Int, last: Int) -> List<Text> {
+  List.filled_by(last - first + 1, n => "{letter}{first + n}")
+}
+
+fn Spinning.add(edit self, name: Str, sources: [Text]) {
+  @lots.push(name)
+  for source in sources { @transfers.push("{source}>{name}") }
+}
+
+fn Spinning.feed(edit self, source: Str, targets: [Text]) {
+  for target in targets { @transfers.push("{source}>{target}") }
+}
+
+// Each sliver makes a roving, and each ring yarn is spun from a roving and the next.
+fn Spinning.add_ring_yarns(edit self, slivers: [Text]) {
+  for n, sliver in slivers { @add("R{n + 1}", [copy sliver]) }
+  for n in 1..=slivers.size { @add("Y{n}", names("R", n, min(n + 1, slivers.size))) }
+}
+
+fn Spinning.shuffle(edit self, edit rng: random.Rng) {
+  rng.shuffle(edit @lots)
+  rng.shuffle(edit @transfers)
+}
+
+fn Spinning.shuffled(take self, seed: u64) -> Spinning {
+  var rng = random.new(seed)
+  @shuffle(edit rng)
+  self
+}
+
+fn Spinning.mill(self) -> Mill {
+  read(
+    "lot,stage,result\n" + @lots.map(lot => "{lot},{stage_for(lot[..1])},\n").join(""),
+    "from,to\n" + @transfers.join("\n").replace(">", ","),
+    Options { stage_order: @stages },
+  )
+}
+
+// Each blend takes `step` new bales, and shares the rest with the blend before it.
+fn blend_season(blends: Int, bales_each: Int, step: Int) -> Spinning {
+  var season = Spinning {}
+  for bale in names("B", 1, (blends - 1) * step + bales_each) { season.add(bale, []) }
+  for n in 0..blends {
+    season.add("M{n + 1}", names("B", n * step + 1, n * step + bales_each))
   }
 
-  rng.shuffle(edit bales)
-  rng.shuffle(edit mixes)
-  rng.shuffle(edit yarns)
-  rng.shuffle(edit transfers)
-  mill_of((bales + mixes + yarns).join(" "), transfers.join(" "))
+  season
+}
+
+// Each blend goes straight into three yarns of its own.
+fn yarn_season(blends: Int, bales_each: Int, step: Int) -> Spinning {
+  var season = blend_season(blends, bales_each, step)
+  for n in 1..=3 * blends { season.add("Y{n}", ["M{n.ceil_div(3)}"]) }
+  season
+}
+
+fn sliver_season(blends: Int, bales_each: Int, step: Int, slivers_each: Int) -> Spinning {
+  var season = blend_season(blends, bales_each, step)
+  for n in 1..=blends * slivers_each { season.add("S{n}", ["M{n.ceil_div(slivers_each)}"]) }
+  season
+}
+
+fn ring_season(blends: Int) -> Spinning {
+  var season = sliver_season(blends, 4, 2, 1)
+  season.add_ring_yarns(names("S", 1, blends))
+  season
+}
+
+// Each laydown is two bales, which both go into each of its own blends.
+fn laydown_season(laydowns: Int, blends_each: Int) -> Spinning {
+  var season = Spinning {}
+  for bale in names("B", 1, 2 * laydowns) { season.add(bale, []) }
+  for n in 1..=laydowns * blends_each {
+    laydown = n.ceil_div(blends_each)
+    season.add("M{n}", names("B", 2 * laydown - 1, 2 * laydown))
+  }
+
+  season
 }
 
 // Whether the cells in each row and each column of each grid make one unbroken run.
@@ -38,20 +118,53 @@ fn is_run(positions: [Int]) -> Bool {
   every i in 1..sorted.size { sorted[i] == sorted[i - 1] + 1 }
 }
 
-test "separate blends become separate blocks" (seed: u64) {
-  expect has_solid_blocks(shuffled_mill(seed, 4, 6, 6))
+// Whether the blends run in order of number, up or down, and bales that went into the same blends
+// are side by side.
+fn is_one_ribbon(records: Mill) -> Bool {
+  position = ranks(records)
+  drawn = records.indexes().sorted_by(lot => position[lot])
+  blends = drawn.map(lot => records.lots[lot]).filter(lot => lot.name.starts_with("M"))
+  bales = drawn.filter(lot => records.lots[lot].name.starts_with("B"))
+  var used_in = bales.map(bale => blends.map(blend => blend.sources.has(bale)))
+  used_in.dedup()
+  numbered = names("M", 1, blends.size)
+  listed = blends.map(blend => copy blend.name)
+  (listed == numbered or listed == numbered.reversed()) and Set.of(used_in).size == used_in.size
 }
 
-test "blends that carry bales over become one band" (seed: u64) {
-  expect has_solid_blocks(shuffled_mill(seed, 8, 6, 2))
+// How many runs of equal keys the lots of a stage are drawn in.
+fn pieces_in<K: Equal + Copy>(records: Mill, stage: Str, key: fn(Size) -> K) -> Int {
+  position = ranks(records)
+  lots = records.indexes().filter(lot => records.stages[records.lots[lot].stage] == stage)
+  lots.sorted_by(lot => position[lot]).chunks_by(key).size
+}
+
+fn pieces_of_blends(records: Mill) -> Int {
+  pieces_in(records, "blend", blend => {
+    records.lots[blend].sources.filter(source => records.lots[source].stage == 0)
+  })
+}
+
+fn names_in_order(records: Mill) -> List<Text> {
+  position = ranks(records)
+  drawn = records.indexes().sorted_by(lot => (records.lots[lot].stage, position[lot]))
+  drawn.map(lot => copy records.lots[lot].name)
+}
+
+test "separate blends become separate blocks" (seed: u64) {
+  expect has_solid_blocks(yarn_season(4, 6, 6).shuffled(seed).mill())
+}
+
+test "blends that carry bales over become one ribbon" (seed: u64) {
+  expect has_solid_blocks(yarn_season(8, 6, 2).shuffled(seed).mill())
 }
 
 test "a long season of blends isn't folded" {
-  expect has_solid_blocks(shuffled_mill(each(1, 2, 3), 60, 36, 8))
+  expect has_solid_blocks(yarn_season(60, 36, 8).shuffled(each(1, 2, 3)).mill())
 }
 
-test "waste that goes back into every blend doesn't fold the band" (seed: u64) {
-  season = shuffled_mill(seed, 12, 6, 2)
+test "waste that goes back into every blend doesn't fold the ribbon" (seed: u64) {
+  season = yarn_season(12, 6, 2).shuffled(seed).mill()
   waste = season.lots.size
   var lots = season.lots + [Lot { name: "waste", stage: 2, mark: :unmarked }]
   for edit lot in lots {
@@ -72,19 +185,6 @@ test "rotor yarns, which skip the roving, gather into blocks too" {
   expect has_solid_blocks(mill_of(lots, "S>R R>ring T>T1 T>T2 U>U1 U>U2"))
 }
 
-// How many runs of equal keys the lots of a stage are drawn in.
-fn pieces_in<K: Equal + Copy>(records: Mill, stage: Str, key: fn(Size) -> K) -> Int {
-  position = ranks(records)
-  lots = records.indexes().filter(lot => records.stages[records.lots[lot].stage] == stage)
-  lots.sorted_by(lot => position[lot]).chunks_by(key).size
-}
-
-fn pieces_of_blends(records: Mill) -> Int {
-  pieces_in(records, "blend", blend => {
-    records.lots[blend].sources.filter(source => records.lots[source].stage == 0)
-  })
-}
-
 test "polyester that goes into every blend doesn't hide two laydowns that take turns" {
   lots = "B1:bale B2:bale B3:bale B4:bale P1:polyester "
     + "M1:blend M2:blend M3:blend M4:blend M5:blend M6:blend"
@@ -98,19 +198,16 @@ test "eight laydowns are eight pieces, with one lot of polyester or three" (
   has_three: Bool,
   is_one_each: Bool,
 ) {
-  var rng = random.new(seed), transfers = List<Text>()
-  var bales = List.filled_by(16, n => "B{n}:bale"), blends = List.filled_by(32, n => "M{n}:blend")
-  polyester = List.filled_by(if has_three { 3 } else { 1 }, n => "P{n}:polyester")
-  for blend in 0..32 {
-    for n in 0..2 { transfers.push("B{blend / 4 * 2 + n}>M{blend}") }
-    for n in 0..polyester.size {
-      if not is_one_each or n == blend % polyester.size { transfers.push("P{n}>M{blend}") }
+  var season = laydown_season(8, 4)
+  polyester = names("P", 1, if has_three { 3 } else { 1 })
+  for n, lot in polyester {
+    season.add(lot, [])
+    for blend in 0..32 {
+      if not is_one_each or n == blend % polyester.size { season.feed(lot, ["M{blend + 1}"]) }
     }
   }
 
-  rng.shuffle(edit bales)
-  rng.shuffle(edit blends)
-  records = mill_of((bales + polyester + blends).join(" "), transfers.join(" "))
+  records = season.shuffled(seed).mill()
   expect pieces_of_blends(records) == 8
 
   // Within a laydown, the blends that share their polyester are together too.
@@ -126,10 +223,10 @@ type SideStage = Int where it is 1 | 2 | 4 | 5
 
 test "stages beside the main line leave its blocks whole" (
   seed: u64,
-  is_band: Bool,
+  is_ribbon: Bool,
   sides: [SideLot?; 4],
 ) {
-  line = shuffled_mill(seed, 8, 6, if is_band { 2 } else { 6 })
+  line = yarn_season(8, 6, if is_ribbon { 2 } else { 6 }).shuffled(seed).mill()
   var lots = line.lots.map(lot => Lot { ..lot, stage: 3 * lot.stage })
   for side in sides.filter_map(side => side) {
     earlier = line.indexes().filter(lot => lots[lot].stage < side.stage)
@@ -162,92 +259,23 @@ test "one dyed lot doesn't scatter the example's bales" {
   expect pieces_in(dyed, "bale", bale => blends.map(blend => blend.sources.has(bale))) == 11
 }
 
-// A season's lots, such as "B1", and its transfers, such as "B1>M1".
-data Spinning { lots: List<Text> = [], transfers: List<Text> = [] }
-
-// Y is for ring yarn, and O for rotor yarn, which skips the roving.
-table stage_for(letter: Str) -> Str {
-  "B"  => "bale"
-  "D"  => "dye"
-  "P"  => "polyester"
-  "M"  => "blend"
-  "S"  => "sliver"
-  "R"  => "roving"
-  else => "yarn"
-}
-
-fn Spinning.add(edit self, name: Str, sources: [Text]) {
-  @lots.push(name)
-  for source in sources { @transfers.push("{source}>{name}") }
-}
-
-fn Spinning.mill(self) -> Mill {
-  read(
-    "lot,stage,result\n" + @lots.map(lot => "{lot},{stage_for(lot[..1])},\n").join(""),
-    "from,to\n" + @transfers.join("\n").replace(">", ","),
-    Options { stage_order: ["bale", "dye", "polyester", "blend", "sliver", "roving", "yarn"] },
-  )
-}
-
-fn names(letter: Str, first: Int, last: Int) -> List<Text> {
-  List.filled_by(last - first + 1, n => "{letter}{first + n}")
-}
-
-// Each blend takes `step` new bales, and shares the rest with the blend before it.
-fn slivers_of_band(blends: Int, bales_each: Int, step: Int, slivers_each: Int) -> Spinning {
-  var season = Spinning {}
-  for bale in names("B", 1, (blends - 1) * step + bales_each) { season.add(bale, []) }
-  for n in 0..blends {
-    season.add("M{n + 1}", names("B", n * step + 1, n * step + bales_each))
-  }
-
-  for n in 1..=blends * slivers_each { season.add("S{n}", ["M{n.ceil_div(slivers_each)}"]) }
-  season
-}
-
-// Each sliver makes a roving, and each ring yarn is spun from a roving and the next.
-fn Spinning.add_ring_yarns(edit self, slivers: [Text]) {
-  for n, sliver in slivers { @add("R{n + 1}", [copy sliver]) }
-  for n in 1..=slivers.size { @add("Y{n}", names("R", n, min(n + 1, slivers.size))) }
-}
-
-fn ring_season(blends: Int) -> Spinning {
-  var season = slivers_of_band(blends, 4, 2, 1)
-  season.add_ring_yarns(names("S", 1, blends))
-  season
-}
-
-// Whether the blends run in order of number, up or down, and bales that went into the same blends
-// are side by side.
-fn is_one_band(records: Mill) -> Bool {
-  position = ranks(records)
-  drawn = records.indexes().sorted_by(lot => position[lot])
-  blends = drawn.map(lot => records.lots[lot]).filter(lot => lot.name.starts_with("M"))
-  bales = drawn.filter(lot => records.lots[lot].name.starts_with("B"))
-  var used_in = bales.map(bale => blends.map(blend => blend.sources.has(bale)))
-  used_in.dedup()
-  numbered = names("M", 1, blends.size)
-  listed = blends.map(blend => copy blend.name)
-  (listed == numbered or listed == numbered.reversed()) and Set.of(used_in).size == used_in.size
-}
-
 test "one rotor yarn doesn't fold a season's blends" {
   blends = each(6, 30)
   var season = ring_season(blends)
   season.add("O1", names("S", blends - 1, blends))
-  expect is_one_band(season.mill())
+  expect is_one_ribbon(season.mill())
 }
 
-test "nor do six rotor yarns, from one sliver or two" {
+test "six rotor yarns, from one sliver or two, don't fold a season's blends" {
   var season = ring_season(12)
   for n, (first, last) in [(11, 12), (3, 3), (11, 11), (9, 9), (7, 7), (9, 10)] {
     season.add("O{n + 1}", names("S", first, last))
   }
 
-  expect is_one_band(season.mill())
+  expect is_one_ribbon(season.mill())
 }
 
-test "nor do two, in a shuffled season with two slivers for each blend" {
+test "two rotor yarns don't fold a shuffled season with two slivers for each blend" {
   lots = """
     B32 B19 B33 B39 B23 B7 Y2 B18 B13 B29 B35 B37 B20 S2 Y5 B31 B40 B16 B38 B27 B46 B1 B34 R6 R2 S6
     B8 Y7 M1 O1 B12 B3 Y4 B47 B10 B9 B44 B36 S4 B30 B14 R7 B26 B21 B45 B17 B28 B24 B15 B4 R5 B11 R1
@@ -271,12 +299,7 @@ test "nor do two, in a shuffled season with two slivers for each blend" {
     transfers: transfers.words().map(transfer => "{transfer}"),
   }
 
-  expect is_one_band(season.mill())
-}
-
-fn Spinning.shuffle(edit self, edit rng: random.Rng) {
-  rng.shuffle(edit @lots)
-  rng.shuffle(edit @transfers)
+  expect is_one_ribbon(season.mill())
 }
 
 type Blends = Int where 4 <= it <= 30
@@ -285,7 +308,7 @@ type Few = Int where 1 <= it <= 4
 // A rotor yarn is spun from any two slivers, or from one twice. They may make no roving.
 data RotorYarn { slivers: [u8; 2], is_their_only_use: Bool }
 
-test "a band is whole whichever slivers skip the roving, with polyester and dye or without" (
+test "a ribbon is whole whichever slivers skip the roving, with polyester and dye or without" (
   blends: Blends,
   bales_shared: Few,
   slivers_each: Few,
@@ -294,7 +317,7 @@ test "a band is whole whichever slivers skip the roving, with polyester and dye 
   dyed: (u8, u8)?,
   shuffled_by: u64?,
 ) {
-  var season = slivers_of_band(blends, 2 * bales_shared, bales_shared, slivers_each)
+  var season = sliver_season(blends, 2 * bales_shared, bales_shared, slivers_each)
   var for_rings = names("S", 1, blends * slivers_each)
   for n, yarn in rotor_yarns {
     slivers = yarn.slivers.map(pick => "S{Int(pick) % (blends * slivers_each) + 1}")
@@ -309,28 +332,23 @@ test "a band is whole whichever slivers skip the roving, with polyester and dye 
   season.add_ring_yarns(for_rings)
   if has_polyester {
     season.add("P1", [])
-    for blend in names("M", 1, blends) { season.transfers.push("P1>{blend}") }
+    season.feed("P1", names("M", 1, blends))
   }
 
   if dyed is some((bale, blend)) {
     season.add("D1", ["B{Int(bale) % ((blends + 1) * bales_shared) + 1}"])
-    season.transfers.push("D1>M{Int(blend) % blends + 1}")
+    season.feed("D1", ["M{Int(blend) % blends + 1}"])
   }
 
-  if shuffled_by is some(seed) {
-    var rng = random.new(seed)
-    season.shuffle(edit rng)
-  }
-
-  expect is_one_band(season.mill())
+  if shuffled_by is some(seed) { season = season.shuffled(seed) }
+  expect is_one_ribbon(season.mill())
 }
 
-test "a band is whole even if no ring yarn has been spun from the rovings yet" (seed: u64) {
-  var season = slivers_of_band(12, 4, 2, 1), rng = random.new(seed)
+test "a ribbon is whole even if no ring yarn has been spun from the rovings yet" (seed: u64) {
+  var season = sliver_season(12, 4, 2, 1)
   for n in 1..=12 { season.add("R{n}", ["S{n}"]) }
   for n, first in [3, 4, 9] { season.add("O{n}", names("S", first, first + 1)) }
-  season.shuffle(edit rng)
-  expect is_one_band(season.mill())
+  expect is_one_ribbon(season.shuffled(seed).mill())
 }
 
 // A bale may be in three blends or more here, which now and then misleads the order in any mill.
@@ -340,7 +358,7 @@ test "at most 3 of 1,000 seasons with ring and rotor yarn aren't whole" {
   for number in 0..1000 {
     (blends, step, slivers_each) = (4 + rng.below(27), 1 + rng.below(4), 1 + rng.below(4))
     slivers = blends * slivers_each
-    var season = slivers_of_band(blends, step + 1 + rng.below(2 * step), step, slivers_each)
+    var season = sliver_season(blends, step + 1 + rng.below(2 * step), step, slivers_each)
     season.add_ring_yarns(names("S", 1, slivers))
     for n in 0..=rng.below(if number % 3 == 0 { 2 * slivers } else { 4 }) {
       first = 1 + rng.below(slivers)
@@ -348,35 +366,29 @@ test "at most 3 of 1,000 seasons with ring and rotor yarn aren't whole" {
     }
 
     if number % 2 == 1 { season.shuffle(edit rng) }
-    if not is_one_band(season.mill()) { broken += 1 }
+    if not is_one_ribbon(season.mill()) { broken += 1 }
   }
 
   expect broken <= 3
 }
 
-test "rotor yarns make a band of their own, if the blends share no bales" (seed: u64) {
-  var season = slivers_of_band(8, 2, 2, 1), rng = random.new(seed)
+test "rotor yarns make a ribbon of their own, if the blends share no bales" (seed: u64) {
+  var season = sliver_season(8, 2, 2, 1)
   for n in 1..=8 {
     season.add("R{n}", ["S{n}"])
     season.add("Y{n}", ["R{n}"])
     season.add("O{n}", names("S", n, min(n + 1, 8)))
   }
 
-  season.shuffle(edit rng)
-  expect is_one_band(season.mill())
+  expect is_one_ribbon(season.shuffled(seed).mill())
 }
 
 test "slivers drawn from two laydowns put them in order, with polyester between" (seed: u64) {
-  var rng = random.new(seed), transfers = List<Text>()
-  var bales = names("B", 0, 11).map(bale => "{bale}:bale")
-  var blends = names("M", 0, 11).map(blend => "{blend}:blend")
-  slivers = names("S", 0, 10).map(sliver => "{sliver}:sliver")
-  for n in 0..12 { transfers.push("B{n / 2 * 2}>M{n} B{n / 2 * 2 + 1}>M{n}") }
-  for n in 0..11 { transfers.push("M{n}>S{n} M{n + 1}>S{n} P>S{n}") }
-  rng.shuffle(edit bales)
-  rng.shuffle(edit blends)
-  lots = "{(bales + blends).join(" ")} P:polyester {slivers.join(" ")}"
-  records = mill_of(lots, transfers.join(" "))
+  var season = laydown_season(6, 2)
+  season.stages = ["bale", "blend", "polyester", "sliver"]
+  season.add("P", [])
+  for n in 1..=11 { season.add("S{n}", ["M{n}", "M{n + 1}", "P"]) }
+  records = season.shuffled(seed).mill()
   position = ranks(records)
   for lot in records.lots {
     made_from = lot.sources.filter(source => records.lots[source].name != "P")
@@ -390,25 +402,19 @@ test "a mill with no references keeps its order" {
     "A>K A>M B>L B>N C>K C>L C>N D>M E>K E>N K>Y L>X L>Z M>Z N>X N>Y",
   )
 
-  position = ranks(records)
-  drawn = records.indexes().sorted_by(lot => (records.lots[lot].stage, position[lot]))
-  expect drawn.map(lot => records.lots[lot].name[..]).join("") == "BCEADLNKMXZY"
+  expect names_in_order(records).join("") == "BCEADLNKMXZY"
 }
 
 test "a mill with polyester, dye and rotor yarn keeps its order" {
-  var season = slivers_of_band(4, 2, 1, 2), rng = random.new(1)
+  var season = sliver_season(4, 2, 1, 2)
   season.add_ring_yarns(names("S", 1, 7))
   season.add("O1", names("S", 7, 8))
   season.add("O2", ["S2", "S5"])
   season.add("P1", [])
   season.add("D1", ["B1"])
-  for blend in names("M", 1, 4) { season.transfers.push("P1>{blend}") }
-  season.transfers.push("D1>M3")
-  season.shuffle(edit rng)
-  records = season.mill()
-  position = ranks(records)
-  drawn = records.indexes().sorted_by(lot => (records.lots[lot].stage, position[lot]))
-  expect drawn.map(lot => records.lots[lot].name[..]).join(" ")
+  season.feed("P1", names("M", 1, 4))
+  season.feed("D1", ["M3"])
+  expect names_in_order(season.shuffled(1).mill()).join(" ")
     == "B5 B4 B3 B2 B1 D1 P1 M4 M3 M2 M1 S7 S8 S6 S5 S4 S3 S2 S1 "
       + "R7 R6 R5 R4 R3 R2 R1 Y7 Y6 Y5 Y4 Y3 Y2 Y1 O1 O2"
 }
