@@ -245,3 +245,13 @@ pub fn mill_of(lots: Str, transfers: Str) -> Mill {
   transfer_rows = transfers.words().map(word => word.replace(">", ",") + "\n")
   records.read("lot,stage,result\n" + lot_rows.join(""), "from,to\n" + transfer_rows.join(""))
 }
+
+pub const two_lots = "lot,stage,result\nB,bale,\nY,yarn,good\n"
+
+pub const two_faulty_yarns =
+  "lot,stage,result\nB1,bale,\nB2,bale,\nY1,yarn,faulty\nY2,yarn,faulty\n"
+
+// Each transfer as a word, such as "B>Y".
+pub fn transfers_of(records: Mill) -> List<Text> {
+  records.lots.flat_map(lot => lot.sources.map(source => "{records.lots[source].name}>{lot.name}"))
+}

@@ -1,8 +1,8 @@
 // These tests run the real main on a simulated machine.
 import server/scenarios { CommandResult, read_file, run_command, write_file }
-import ./helpers { Number, Season, csv_of }
+import ./helpers { Number, two_faulty_yarns }
 
-const lots_csv = """
+pub const lots_csv = """
   lot,stage,result
   B1,bale,
   B2,bale,
@@ -14,7 +14,7 @@ const lots_csv = """
   Y3,yarn,good
   """
 
-const transfers_csv = """
+pub const transfers_csv = """
   from,to
   B1,M1
   B2,M1
@@ -26,20 +26,36 @@ const transfers_csv = """
   B1,Y2
   """
 
+pub const tagged_lots = """
+  lot,stage,result,tag
+  B1,bale,,0412-7733
+  B2,bale,,0412-7731
+  B3,bale,,0412-7732
+  M1,blend,,
+  M2,blend,,
+  Y1,yarn,faulty,
+  Y2,yarn,faulty,
+  Y3,yarn,good,
+
+  """
+
+pub const scanned_transfers =
+  "from,to\n0412-7733,M1\n0412-7731,M1\n0412-7732,M1\n0412-7732,M2\nM1,Y1\nM1,Y2\nM2,Y3\n"
+
 // Runs `scene` on a new machine that has just lots.csv and transfers.csv.
-fn with_files(lots: Str, transfers: Str, scene: fn()) {
+pub fn with_files(lots: Str, transfers: Str, scene: fn()) {
   files = [("lots.csv", lots.bytes), ("transfers.csv", transfers.bytes)]
   scenarios.run(main, autostart: false, files: files, scene)
 }
 
 // Runs one command on these records, on a machine of its own.
-fn run_on(command: Str, lots: Str, transfers: Str) -> CommandResult {
+pub fn run_on(command: Str, lots: Str, transfers: Str) -> CommandResult {
   var answer: CommandResult? = none
   with_files(lots, transfers, () => { answer = run_command("{command} lots.csv transfers.csv") })
   answer else panic("the scene has run")
 }
 
-fn refusal(exit_code: u8, message: Str) -> CommandResult {
+pub fn refusal(exit_code: u8, message: Str) -> CommandResult {
   CommandResult { exit_code, stderr: "staircase: {message}\n" }
 }
 
@@ -145,8 +161,6 @@ test "each kind of bad lot has its own message, and nothing is drawn" with scena
     expect run_command("draw bad.csv transfers.csv") == refusal(1, "bad.csv: {message}")
   })
 }
-
-const two_faulty_yarns = "lot,stage,result\nB1,bale,\nB2,bale,\nY1,yarn,faulty\nY2,yarn,faulty\n"
 
 const swallows =
   "a quote here would swallow a row, so spell out a ditto mark, or put a note on one line"
@@ -373,46 +387,8 @@ test "bad records leave an earlier picture alone" with scenarios {
   })
 }
 
-test "--stages says which way the material flows" with scenarios {
-  with_files(lots_csv, transfers_csv, () => {
-    write_file("sorted.csv", "lot,stage,result\nC,cone,faulty\nY,yarn,\n")
-    write_file("wound.csv", "from,to\nY,C\n")
-    expect run_command("draw sorted.csv wound.csv").stdout.contains("'cell likeliest reference'")
-    expect run_command("draw sorted.csv wound.csv --stages yarn,cone").stdout
-      .contains("'cell likeliest'")
-  })
-}
-
 test "--stages may have spaces around its names" {
   expect stage_names("bale, open end ,yarn") == ["bale", "open end", "yarn"]
-}
-
-test "--stages has to name each stage once" with scenarios {
-  with_files(lots_csv, transfers_csv, () => {
-    expect run_command("draw lots.csv transfers.csv --stages bale,yarn")
-      == refusal(1, "lots.csv: line 5: \"blend\" isn't one of the stages that were given")
-    refused = run_command("draw lots.csv transfers.csv --stages bale,blend,yarn,{each("", "bale")}")
-    expect refused.exit_code == 2 and refused.stderr.contains("should name each stage once")
-  })
-}
-
-test "the last --stages counts, and may name a stage with no lots" with scenarios {
-  lots = "lot,stage,result\nY1,yarn,good\nY2,yarn,\nB1,bale,\n"
-  expected = """
-    3 lots in 2 stages, and 2 transfers. Marked: 0 faulty, 1 good.
-    No complaints. Mark a lot as faulty to follow it back.
-
-    """
-
-  expect run_on("hold --stages bale --stages bale,blend,yarn", lots, "from,to\nB1,Y1\nB1,Y2\n")
-    == CommandResult { stdout: expected }
-}
-
-test "a stage that --stages leaves out is refused with its line, below an empty row"
-    with scenarios {
-  lots = "lot,stage,result\nB1,bale,\n,,\nM1,blend,\nY1,yarn,faulty\n"
-  expect run_on("draw --stages bale,yarn", lots, "from,to\nB1,M1\nM1,Y1\n")
-    == refusal(1, "lots.csv: line 4: \"blend\" isn't one of the stages that were given")
 }
 
 const season_lots = """
@@ -664,84 +640,6 @@ test "a mistake in the part that isn't shown is still refused" with scenarios {
     == refusal(1, "transfers.csv: {message}")
 }
 
-const tagged_lots = """
-  lot,stage,result,tag
-  B1,bale,,0412-7733
-  B2,bale,,0412-7731
-  B3,bale,,0412-7732
-  M1,blend,,
-  M2,blend,,
-  Y1,yarn,faulty,
-  Y2,yarn,faulty,
-  Y3,yarn,good,
-
-  """
-
-const scanned_transfers =
-  "from,to\n0412-7733,M1\n0412-7731,M1\n0412-7732,M1\n0412-7732,M2\nM1,Y1\nM1,Y2\nM2,Y3\n"
-
-test "with --tags, the suspects are shown by name, and ties go by name" with scenarios {
-  expected = """
-    8 lots in 3 stages, and 7 transfers. Marked: 2 faulty, 1 good.
-    4 common suspects. Each leads to every faulty lot. The fewer good descendants, the likelier.
-
-    lot  stage  faulty lots  good descendants
-    M1   blend       2 of 2                 0
-    B1   bale        2 of 2                 0
-    B2   bale        2 of 2                 0
-    B3   bale        2 of 2                 1
-
-    """
-
-  expect run_on("suspects --tags", tagged_lots, scanned_transfers)
-    == CommandResult { stdout: expected }
-}
-
-test "--tags works with --complaint and --stages" with scenarios {
-  lots = "Tag;lot;stage;result;complaint\nPAL-9;Y1;yarn;faulty;neps\n;Y2;yarn;faulty;neps\n"
-    + " PAL-7 ;Y3;yarn;;\nPAL-8;Y4;yarn;faulty;shade\n;M1;blend;;\n0412-7731;B1;bale;;\n"
-    + "0412-7732;B2;bale;;\n;C1;cone;;\n"
-  transfers = "from;to\n0412-7731 ;M1\nB2;M1\nM1;PAL-9\nM1;Y2\nM1;PAL-7\n0412-7732;PAL-8\nY1;C1\n"
-  expected = """
-    8 lots in 4 stages, and 7 transfers. Marked: 2 faulty, 0 good.
-    Complaint: neps. Set aside: 1 other faulty lot.
-    6 lots to hold.
-
-    lot  stage  because of   steps
-    C1   cone   Y1 (faulty)      1
-    Y3   yarn   M1 (0 good)      1
-    Y4   yarn   B2 (0 good)      1
-    M1   blend  M1 (0 good)      0
-    B1   bale   B1 (0 good)      0
-    B2   bale   B2 (0 good)      0
-
-    """
-
-  expect run_on("hold --tags --complaint neps --stages bale,blend,yarn,cone", lots, transfers)
-    == CommandResult { stdout: expected }
-}
-
-test "without --tags, a tag is an unlisted lot" with scenarios {
-  expect run_on("suspects", tagged_lots, scanned_transfers)
-    == refusal(1, "transfers.csv: line 2: \"0412-7733\" isn't in the list of lots")
-}
-
-test "--tags needs its column" with scenarios {
-  expect run_on("draw --tags", "lot,stage,result\nB1,bale,\nY1,yarn,faulty\n", "from,to\nB1,Y1\n")
-    == refusal(1, "lots.csv: line 1: there's no column called \"tag\"")
-}
-
-test "a tag without its leading zero is refused with its line" with scenarios {
-  expect run_on("suspects --tags", tagged_lots, "from,to\n0412-7733,M1\n412-7731,M1\nM1,Y1\n")
-    == refusal(1, "transfers.csv: line 3: \"412-7731\" isn't in the list of lots")
-}
-
-test "a blank cell doesn't mean a lot that has no tag" with scenarios {
-  lots = "lot,stage,result,tag\nB1,bale,,0412-7731\nM1,blend,,\nY1,yarn,faulty,PAL-9\n"
-  expect run_on("hold --tags", lots, "from,to\n0412-7731,M1\n,PAL-9\n")
-    == refusal(1, "transfers.csv: line 3: \"from\" is blank")
-}
-
 test "a lot with no visible name is refused" with scenarios {
   lots = "lot,stage,result\nB1,bale,\n\u{200b},bale,\nY1,yarn,faulty\n"
   expect run_on("suspects", lots, "from,to\nB1,Y1\n\u{200b},Y1\n")
@@ -765,57 +663,4 @@ test "an invisible cell is no tag and no result" with scenarios {
     == CommandResult { stdout: expected }
   expect run_on("suspects --tags", lots, "from,to\n\u{200b},Y1\n")
     == refusal(1, "transfers.csv: line 2: \"from\" is blank")
-}
-
-test "a name or a tag that could mean two lots is refused with its line" with scenarios {
-  (row, message) = each(
-    ("B4,bale,,0412-7731", "\"0412-7731\" is, or looks like, the tag of the lot \"B2\""),
-    ("0412-7731,bale,,", "\"0412-7731\" is, or looks like, the tag of the lot \"B2\""),
-    ("B4,bale,,M1", "the tag \"M1\" is, or looks like, another lot's name"),
-    ("B2,bale,,0412-7731", "the lot \"B2\" is listed twice"),
-  )
-
-  expect run_on("draw --tags", "{tagged_lots}{row}\n", scanned_transfers)
-    == refusal(1, "lots.csv: line 10: {message}")
-}
-
-test "a tag may be its own lot's name, but not a later lot's" with scenarios {
-  lots = "lot,stage,result,tag\nB1,bale,,B1\nB2,bale,,Y1\nY1,yarn,faulty,\n"
-  expect run_on("hold --tags", lots, "from,to\nB1,Y1\n")
-    == refusal(1, "lots.csv: line 4: \"Y1\" is, or looks like, the tag of the lot \"B2\"")
-}
-
-// The tags sort in the opposite order to the names. The extra transfer may close a loop.
-test "records that give tags get the same answer as with the names written out" (
-  season: Season,
-  is_tagged: [Bool; 10],
-  is_scanned: [Bool; 7],
-  extra: (Number, Number)?,
-  is_followed: Bool,
-) with scenarios {
-  tags = List.filled_by(10, lot => if is_tagged[lot] { "0412-{9 - lot}" } else { "" })
-  plain_lots = season.lots_csv()
-  var lots = "lot,stage,result,complaint,tag\n"
-  for row, line in plain_lots.lines()[1..] {
-    lots.add("{line},{tags[(row + season.sample.first_listed) % 10]}\n")
-  }
-
-  var transfers = season.sample.transfers()
-  if extra is some((from, to)) { transfers.push((from, to)) }
-  cells = transfers.flat_map(((from, to)) => [from, to])
-  var scanned = "from,to\n"
-  for at, lot in cells {
-    scanned.add(if is_tagged[lot] and is_scanned[at % 7] { tags[lot] } else { "L{lot}" })
-    scanned.add(if at % 2 == 0 { "," } else { "\n" })
-  }
-
-  stages = season.sample.stage_option()
-  var options = if is_followed { " --complaint neps" } else { "" }
-  if not stages.is_empty() { options.add(" --stages {stages.join(",")}") }
-  for command in ["draw", "suspects", "hold"] {
-    by_name = run_on("{command}{options}", plain_lots, csv_of(transfers))
-    expect by_name.exit_code == 0 or by_name.stderr.contains("can't go into itself")
-    expect run_on("{command}{options} --tags", lots, scanned) == by_name
-    expect run_on("{command}{options}", lots, csv_of(transfers)) == by_name
-  }
 }

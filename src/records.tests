@@ -1,28 +1,7 @@
 import csv
-import ./helpers { Number, Sample, Season, csv_of, has_route }
+import ./helpers { Number, Sample, Season, csv_of, has_route, transfers_of, two_lots }
 import ./mill { Loop }
 import ./problems { File }
-
-const two_lots = "lot,stage,result\nB,bale,\nY,yarn,good\n"
-
-fn transfers_of(records: Mill) -> List<Text> {
-  records.lots.flat_map(lot => lot.sources.map(source => "{records.lots[source].name}>{lot.name}"))
-}
-
-test "stages come in the order that they're first listed" {
-  records =
-    read("lot,stage,result\nB1,bale,\nY1,yarn,good\nB2,bale,\nY2,yarn,faulty\n", "from,to\n")
-  expect records.stages == ["bale", "yarn"]
-  expect records.lots.map(lot => "{lot.name} {lot.stage} {lot.mark}")
-    == ["B1 0 unmarked", "Y1 1 good", "B2 0 unmarked", "Y2 1 faulty"]
-}
-
-test "stages may be given in another order, and one with no lots is left out" {
-  options = Options { stage_order: ["bale", "blend", "yarn"] }
-  records = read("lot,stage,result\nY,yarn,\nB,bale,\n", "from,to\n", options)
-  expect records.stages == ["bale", "yarn"]
-  expect records.lots.map(lot => "{lot.name} {lot.stage}") == ["Y 1", "B 0"]
-}
 
 test "each lot keeps its name, stage and mark, and each transfer is kept once" (sample: Sample) {
   records = sample.mill()
@@ -484,55 +463,6 @@ test "a mistake in the records is reported before a complaint that no lot has" {
   }
 }
 
-const tagged_lots =
-  "lot,stage,result,tag\nB,bale,,0412-a\nM,blend,,\nY,yarn,good,Y\nC,cone,,PAL-9\n"
-
-fn read_tagged(lots_csv: Str, transfer_rows: Str = "") -> Mill {
-  read(lots_csv, "from,to\n{transfer_rows}", Options { has_tags: true })
-}
-
-test "a transfer that's given by name and again by tag counts once" {
-  expect transfers_of(read_tagged(tagged_lots, "B,C\n0412-a,C\nB,PAL-9\n0412-a,PAL-9\nM,Y\n"))
-      .sorted()
-    == ["B>C", "M>Y"]
-}
-
-test "a tag has to be given exactly as it's listed, and a blank isn't one" {
-  cell = each("412-a", "0412-A", "0412-a\u{200b}", "0412", "")
-  (row, column) = each(("{cell},Y", "from"), ("B,{cell}", "to"))
-  problem: Problem = if cell == "" { :blank(column) } else { :unknown_lot(cell) }
-  expect read_tagged(tagged_lots, "0412-a,M\n{row}\n") fails BadRecord(bad)
-    and bad == BadRecord { file: :transfers, line: 3, problem }
-}
-
-test "a loop through tags is named by its lots" {
-  expect read_tagged(tagged_lots, "B,0412-a\n") fails Loop { names: ["B"] }
-  expect read_tagged(tagged_lots, "0412-a,PAL-9\nPAL-9,0412-a\n") fails Loop { names: ["C", "B"] }
-}
-
-test "the column of tags is read as the others are" {
-  lots = " TAG ;lot;stage;result\r\n\u{a0}\"04, 12\" ;B;bale;\r\n\" \";M;blend;\r\n ;Y;yarn;\r\n"
-  expect transfers_of(read_tagged(lots, " \"04, 12\" ,Y\n")) == ["B>Y"]
-}
-
-test "a bad column of tags is refused just if tags are read" {
-  header = "lot,stage,result,tag\n"
-  (lots, line, problem) = each(
-    ("lot,stage,result\nA,bale,\n", 1, Problem.missing_column("tag")),
-    ("lot,stage,result,tag,Tag\nA,bale,,7,7\n", 1, Problem.not_csv(:duplicate_column)),
-    ("{header}A,bale,,7\t1\n", 2, Problem.unprintable("tag")),
-    ("{header}A,bale,,7\nM,blend,,\nY,yarn,,7\n", 4, Problem.taken_tag("7", "A")),
-    ("{header}A,bale,,7 1\nB,bale,,7\u{a0}1\n", 3, Problem.taken_tag("7\u{a0}1", "A")),
-    ("{header}A,bale,,B\nB,bale,,\n", 3, Problem.taken_tag("B", "A")),
-    ("{header}A,bale,,B\u{200b}\nB,bale,,\n", 3, Problem.taken_tag("B", "A")),
-    ("{header}A,bale,,\nB,bale,,A\n", 3, Problem.tag_is_name("A")),
-    ("{header}A,bale,,\nB,bale,,A\u{200b}\n", 3, Problem.tag_is_name("A\u{200b}")),
-  )
-
-  expect read_tagged(lots) fails BadRecord(bad) and bad == BadRecord { file: :lots, line, problem }
-  expect read(lots, "from,to\n").lots[0].name == "A"
-}
-
 table Unseen       | text: Str {
   zero_width_space | "\u{200b}"
   soft_hyphen      | "\u{ad}"
@@ -600,38 +530,4 @@ test "a tab between invisible characters is blank in an empty row, and refused i
   cell = "\u{200b}\t\u{200b}"
   expect transfers_of(read(two_lots, "from,to\n{cell},\nB,Y\n")) == ["B>Y"]
   expect_bad_lots("B,bale,{cell}\n", 2, :unprintable("result"))
-}
-
-// These are few, so that they often clash. The last only looks like the first.
-table Label | text: Str   | seen: Str {
-  seven     | "7"         | "7"
-  padded    | "07"        | "07"
-  small     | "b"         | "b"
-  capital   | "B"         | "B"
-  pallet    | "PAL-9"     | "PAL-9"
-  gin       | "0412-7731" | "0412-7731"
-  twin      | "7\u{200b}" | "7"
-}
-
-test "lots are refused just if a name or a tag could mean two, and else each finds its own" (
-  lots: [(Label, Label?); 3],
-) {
-  labels = lots.map(((name, tag)) => [name, tag else name])
-  rows = lots.map(((name, tag)) => "{name.text},bale,,{tag?.text else ""}\n")
-  lots_csv = "lot,stage,result,tag\n{rows.join("")}Y,yarn,,\n"
-  for row, own in labels {
-    earlier = labels[..row].flat_map(pair => pair.map(label => label.seen))
-    if own.any(label => earlier.has(label.seen)) {
-      expect read_tagged(lots_csv) fails BadRecord(bad)
-        and bad.file == :lots
-        and bad.line == row + 2
-      return
-    }
-  }
-
-  for own in labels {
-    for label in own {
-      expect transfers_of(read_tagged(lots_csv, "{label.text},Y\n")) == ["{own[0].text}>Y"]
-    }
-  }
 }
