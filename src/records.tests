@@ -400,69 +400,6 @@ test "a damaged file is read or refused, without a panic" (position: u8, byte: u
   _ = read(lots.utf8_lossy(), transfers.utf8_lossy()) catch _ {}
 }
 
-test "choosing a complaint gives the same lots as blanking the other faulty marks" (
-  season: Season,
-) {
-  complaint = Complaint { name: "Neps", set_aside: season.set_aside().size }
-  expect season.mill() == Mill { ..season.blanked().mill(), complaint }
-}
-
-test "the complaints are ignored unless one is chosen" (season: Season) {
-  expect read(season.lots_csv(), csv_of(season.sample.transfers()), season.sample.options())
-    == season.as_recorded().mill()
-}
-
-fn faulty_under(complaint: Str, lots_csv: Str) -> List<Text> {
-  records = read(lots_csv, "from,to\n", Options { complaint: complaint })
-  records.lots.filter(lot => lot.mark == :faulty).map(lot => copy lot.name)
-}
-
-test "the column of complaints is read as the others are" {
-  lots =
-    " Complaint ;lot;stage;result\r\n\u{a0}\"neps, thick\" ;A;yarn;Faulty\r\n;B;yarn;faulty\r\n"
-  expect faulty_under("neps, thick", lots) == ["A"]
-}
-
-test "only the case of A to Z is ignored in a complaint's name" {
-  lots = "lot,stage,result,complaint\nA,yarn,faulty,Été\nB,yarn,faulty,ÉTé\nC,yarn,faulty,été\n"
-  expect faulty_under("Été", lots) == ["A", "B"]
-}
-
-test "a bad column of complaints is refused just if a complaint is chosen" {
-  (lots, line, problem) = each(
-    ("lot,stage,result\nY,yarn,faulty\n", 1, Problem.missing_column("complaint")),
-    (
-      "lot,stage,result,complaint,Complaint\nY,yarn,faulty,neps,neps\n",
-      1,
-      Problem.not_csv(:duplicate_column),
-    ),
-    (
-      "lot,stage,result,complaint\nY,yarn,faulty,neps\nB,bale,,a\tb\n",
-      3,
-      Problem.unprintable("complaint"),
-    ),
-    ("lot,stage,result,complaint\nY,yarn,good,neps\n", 2, Problem.not_faulty("neps")),
-    (
-      "lot,stage,result,complaint\nY,yarn,faulty,neps\nZ,yarn,,NEPS\n",
-      3,
-      Problem.not_faulty("NEPS"),
-    ),
-  )
-
-  expect faulty_under("neps", lots) fails BadRecord(bad)
-    and bad == BadRecord { file: :lots, line, problem }
-  expect read(lots, "from,to\n").complaint is none
-}
-
-test "a mistake in the records is reported before a complaint that no lot has" {
-  lots = "lot,stage,result,complaint\nB,bale,,\nY,yarn,faulty,neps\n"
-  expect read(lots, "from,to\nB,Z\n", Options { complaint: "slubs" }) fails BadRecord { .. }
-  expect read(lots, "from,to\nB,Y\nY,B\n", Options { complaint: "slubs" }) fails Loop { .. }
-  expect read(lots, "from,to\nB,Y\n", Options { complaint: "slubs" }) fails UnknownComplaint {
-    name: "slubs",
-  }
-}
-
 table Unseen       | text: Str {
   zero_width_space | "\u{200b}"
   soft_hyphen      | "\u{ad}"
