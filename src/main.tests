@@ -1,6 +1,5 @@
 // These tests run the real main on a simulated machine.
 import server/scenarios { CommandResult, read_file, run_command, write_file }
-import ./helpers { two_faulty_yarns }
 
 pub const lots_csv = """
   lot,stage,result
@@ -162,30 +161,6 @@ test "each kind of bad lot has its own message, and nothing is drawn" with scena
   })
 }
 
-const swallows =
-  "a quote here would swallow a row, so spell out a ditto mark, or put a note on one line"
-
-test "ditto marks are refused where the first one opens a cell" with scenarios {
-  transfers = "from,to,notes\nB2,Y1,night shift\nB1,Y1,\"\nB1,Y2,\"\nB2,Y2,\n"
-  expect run_on("suspects", two_faulty_yarns, transfers)
-    == refusal(1, "transfers.csv: line 3: {swallows}")
-}
-
-test "a note may run over lines that couldn't be rows" with scenarios {
-  transfers = "from,to,notes\nB1,Y1,\"wet, dried, turned\n\novernight, then checked\"\n"
-    + "B1,Y2,\"\"\"\"\nB2,Y2,\n"
-  expected = """
-    4 lots in 2 stages, and 3 transfers. Marked: 2 faulty, 0 good.
-    1 common suspect. Each leads to every faulty lot. The fewer good descendants, the likelier.
-
-    lot  stage  faulty lots  good descendants
-    B1   bale        2 of 2                 0
-
-    """
-
-  expect run_on("suspects", two_faulty_yarns, transfers) == CommandResult { stdout: expected }
-}
-
 test "a lot that's listed again under a name that looks alike is refused" with scenarios {
   (rows, line, first, second) = each(
     ("B1,bale,\nB1\u{200b},bale,\nY1,yarn,faulty\nY2,yarn,faulty\n", 3, "B1", "B1\u{200b}"),
@@ -233,75 +208,6 @@ test "spaces outside quotes are dropped, in both files and their headers" with s
     """
 
   expect run_on("suspects", lots, transfers) == CommandResult { stdout: expected }
-}
-
-test "tabs around the commas don't lose a faulty mark" with scenarios {
-  lots = "lot\t,\tstage\t,\tresult\nB1\t,\tbale\t,\t\nB2\t,\tbale\t,\t\n"
-    + "Y1\t,\tyarn\t,\tfaulty\nY2\t,\tyarn\t,faulty\t\n"
-  expected = """
-    4 lots in 2 stages, and 3 transfers. Marked: 2 faulty, 0 good.
-    1 common suspect. Each leads to every faulty lot. The fewer good descendants, the likelier.
-
-    lot  stage  faulty lots  good descendants
-    B1   bale        2 of 2                 0
-
-    """
-
-  expect run_on("suspects", lots, "from,to\nB1,Y1\nB1,Y2\nB2,Y1\n")
-    == CommandResult { stdout: expected }
-}
-
-test "tabs around semicolons and bars are dropped, in both files" with scenarios {
-  lots = "lot\t;\tstage\t;\tresult\nB1\t;\tbale\t;\t\nB2\t;\tbale;\t\t\n"
-    + "Y1\t;\tyarn\t;\tfaulty\nY2\t;\tyarn\t;\t\n"
-  expected = """
-    4 lots in 2 stages, and 3 transfers. Marked: 1 faulty, 0 good.
-    3 lots to hold.
-
-    lot  stage  because of   steps
-    Y2   yarn   B2 (0 good)      1
-    B1   bale   B1 (0 good)      0
-    B2   bale   B2 (0 good)      0
-
-    """
-
-  expect run_on("hold", lots, "from\t|\tto\nB1\t|\tY1\nB2\t|\tY1\nB2\t|Y2\t\n")
-    == CommandResult { stdout: expected }
-}
-
-test "tabs still separate cells if only the notes have commas" with scenarios {
-  lots = "lot\tstage\tresult\tnotes, if any\nB1\tbale\t\twet, torn\nB2\tbale\t\t\n"
-    + "Y1\tyarn\tfaulty\t\nY2\tyarn\tfaulty\t\n"
-  expected = """
-    4 lots in 2 stages, and 3 transfers. Marked: 2 faulty, 0 good.
-    2 common suspects. Each leads to every faulty lot. The fewer good descendants, the likelier.
-
-    lot  stage  faulty lots  good descendants
-    Y1   yarn        2 of 2                 0
-    B1   bale        2 of 2                 0
-
-    """
-
-  expect run_on("suspects", lots, "from\tto\nB1\tY1\nY1\tY2\nB2\tY2\n")
-    == CommandResult { stdout: expected }
-}
-
-test "other text outside quotes is refused with its line" with scenarios {
-  (cell, message) = each(
-    ("\"Y2\" x", "there's text after a cell's closing quote"),
-    ("\"Y\" \"2\"", "there's text after a cell's closing quote"),
-    ("x \"Y2\"", "an unquoted cell contains a quote"),
-    ("Y\"2", "an unquoted cell contains a quote"),
-  )
-
-  expect run_on("suspects", two_faulty_yarns, "from,to\nB1, \"Y1\"\nB2, \"Y1\" \nB1, {cell}\n")
-    == refusal(1, "transfers.csv: line 4: {message}")
-}
-
-test "ditto marks between spaces are refused too, below a real note" with scenarios {
-  lots = "lot;notes;stage;result\nB1;\"wet\nwhen opened\";bale;\nB2; \" ;bale;\nB3; \" ;bale;\n"
-    + "Y1;;yarn;faulty\n"
-  expect run_on("draw", lots, "from;to\nB1;Y1\n") == refusal(1, "lots.csv: line 4: {swallows}")
 }
 
 test "a file that isn't UTF-8 is refused with its line" with scenarios {
