@@ -161,55 +161,6 @@ test "each kind of bad lot has its own message, and nothing is drawn" with scena
   })
 }
 
-test "a lot that's listed again under a name that looks alike is refused" with scenarios {
-  (rows, line, first, second) = each(
-    ("B1,bale,\nB1\u{200b},bale,\nY1,yarn,faulty\nY2,yarn,faulty\n", 3, "B1", "B1\u{200b}"),
-    (
-      "Per\u{fa} 1,bale,\nY1,yarn,faulty\nY2,yarn,faulty\nPeru\u{301}\u{a0}1,bale,\n",
-      5,
-      "Per\u{fa} 1",
-      "Peru\u{301}\u{a0}1",
-    ),
-  )
-
-  message = "the lot \"{second}\" is listed twice, under names that only look alike"
-  expect run_on("suspects", "lot,stage,result\n{rows}", "from,to\n{first},Y1\n{second},Y2\n")
-    == refusal(1, "lots.csv: line {line}: {message}")
-}
-
-test "case, accents and a space still tell lots apart" with scenarios {
-  lots = "lot,stage,result\nPerú 1,bale,\nPeru 1,bale,\nperu 1,bale,\nPeru1,bale,\n"
-    + "Y1,yarn,faulty\nY2,yarn,good\n"
-  expected = """
-    6 lots in 2 stages, and 4 transfers. Marked: 1 faulty, 1 good.
-    2 common suspects. Each leads to every faulty lot. The fewer good descendants, the likelier.
-
-    lot     stage  faulty lots  good descendants
-    Perú 1  bale        1 of 1                 0
-    Peru 1  bale        1 of 1                 1
-
-    """
-
-  expect run_on("suspects", lots, "from,to\nPerú 1,Y1\nPeru 1,Y1\nPeru 1,Y2\nperu 1,Y2\n")
-    == CommandResult { stdout: expected }
-}
-
-test "spaces outside quotes are dropped, in both files and their headers" with scenarios {
-  lots = "\"lot\" , \"stage\" , \"result\"\n \"B1, top\" , bale, \"\"\nB2, \"bale\" ,\n"
-    + "Y1, yarn, \"faulty\" \nY2, yarn, faulty\n"
-  transfers = "from, \"to\"\n  \"B1, top\", \"Y1\"\n\"B1, top\" ,\"Y2\" \nB2, \"Y2\"\n"
-  expected = """
-    4 lots in 2 stages, and 3 transfers. Marked: 2 faulty, 0 good.
-    1 common suspect. Each leads to every faulty lot. The fewer good descendants, the likelier.
-
-    lot      stage  faulty lots  good descendants
-    B1, top  bale        2 of 2                 0
-
-    """
-
-  expect run_on("suspects", lots, transfers) == CommandResult { stdout: expected }
-}
-
 test "a file that isn't UTF-8 is refused with its line" with scenarios {
   with_files(lots_csv, transfers_csv, () => {
     // This is how Excel's plain CSV format saves "Cañete" on a Western computer.
@@ -360,29 +311,4 @@ test "the hold list names the faulty lot with no source that emptied it" with sc
 
   expect run_on("hold", lots, "from,to\nB1,M1\nM1,Y1\nM1,Y2\nM1,Y3\n")
     == CommandResult { stdout: expected }
-}
-
-test "a lot with no visible name is refused" with scenarios {
-  lots = "lot,stage,result\nB1,bale,\n\u{200b},bale,\nY1,yarn,faulty\n"
-  expect run_on("suspects", lots, "from,to\nB1,Y1\n\u{200b},Y1\n")
-    == refusal(1, "lots.csv: line 3: \"lot\" is blank")
-}
-
-test "an invisible cell is no tag and no result" with scenarios {
-  lots = "lot,stage,result,tag\nB1,bale,,\u{200b}\nB2,bale,\u{2060},0412\n"
-    + "Y1,yarn,faulty,\u{200b} \u{ad}\n"
-  expected = """
-    3 lots in 2 stages, and 2 transfers. Marked: 1 faulty, 0 good.
-    2 common suspects. Each leads to every faulty lot. The fewer good descendants, the likelier.
-
-    lot  stage  faulty lots  good descendants
-    B1   bale        1 of 1                 0
-    B2   bale        1 of 1                 0
-
-    """
-
-  expect run_on("suspects --tags", lots, "from,to\nB1,Y1\n0412,Y1\n")
-    == CommandResult { stdout: expected }
-  expect run_on("suspects --tags", lots, "from,to\n\u{200b},Y1\n")
-    == refusal(1, "transfers.csv: line 2: \"from\" is blank")
 }

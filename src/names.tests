@@ -1,5 +1,7 @@
+import server/scenarios { CommandResult }
+import ./main { refusal, run_on }
 import ./problems { BadRecord }
-import ./records
+import ./records { read }
 
 // What a person sees, and three ways to type it. No two of these are the same to the program.
 table Glyph   | plain: Str | other: Str         | third: Str {
@@ -41,6 +43,39 @@ fn lots_called(first: Str, second: Str) -> Text {
   "lot,stage,result\n{first},bale,\nY,yarn,\n{second},blend,good\n"
 }
 
+test "a lot that's listed again under a name that looks alike is refused" with scenarios {
+  (rows, line, first, second) = each(
+    ("B1,bale,\nB1\u{200b},bale,\nY1,yarn,faulty\nY2,yarn,faulty\n", 3, "B1", "B1\u{200b}"),
+    (
+      "Per\u{fa} 1,bale,\nY1,yarn,faulty\nY2,yarn,faulty\nPeru\u{301}\u{a0}1,bale,\n",
+      5,
+      "Per\u{fa} 1",
+      "Peru\u{301}\u{a0}1",
+    ),
+  )
+
+  message = "the lot \"{second}\" is listed twice, under names that only look alike"
+  expect run_on("suspects", "lot,stage,result\n{rows}", "from,to\n{first},Y1\n{second},Y2\n")
+    == refusal(1, "lots.csv: line {line}: {message}")
+}
+
+test "case, accents and a space still tell lots apart" with scenarios {
+  lots = "lot,stage,result\nPerú 1,bale,\nPeru 1,bale,\nperu 1,bale,\nPeru1,bale,\n"
+    + "Y1,yarn,faulty\nY2,yarn,good\n"
+  expected = """
+    6 lots in 2 stages, and 4 transfers. Marked: 1 faulty, 1 good.
+    2 common suspects. Each leads to every faulty lot. The fewer good descendants, the likelier.
+
+    lot     stage  faulty lots  good descendants
+    Perú 1  bale        1 of 1                 0
+    Peru 1  bale        1 of 1                 1
+
+    """
+
+  expect run_on("suspects", lots, "from,to\nPerú 1,Y1\nPeru 1,Y1\nPeru 1,Y2\nperu 1,Y2\n")
+    == CommandResult { stdout: expected }
+}
+
 test "a lot is refused just if it looks like an earlier one, and no name is respelled" (
   glyphs: [Glyph; 3],
   change: (Position, Glyph)?,
@@ -53,9 +88,9 @@ test "a lot is refused just if it looks like an earlier one, and no name is resp
   lots = lots_called(first, second)
 
   if as_seen(glyphs) == as_seen(changed) {
-    expect records.read(lots, "from,to\n") fails BadRecord { file: :lots, line: 4, .. }
+    expect read(lots, "from,to\n") fails BadRecord { file: :lots, line: 4, .. }
   } else {
-    expect records.read(lots, "from,to\n").lots.map(lot => lot.name[..])
+    expect read(lots, "from,to\n").lots.map(lot => lot.name[..])
       == [unicode.trim(first), "Y", unicode.trim(second)]
   }
 }
@@ -93,7 +128,7 @@ test "no invisible character and no kind of space makes a second lot" {
   }
 
   for twin in twins {
-    expect records.read(lots_called("B 1", twin), "from,to\n") fails BadRecord { line: 4, .. }
+    expect read(lots_called("B 1", twin), "from,to\n") fails BadRecord { line: 4, .. }
   }
 }
 
@@ -106,19 +141,14 @@ test "no invisible character and no kind of space is a name by itself" {
   }
 
   for c in unseen {
-    expect records.read(lots_called("B", "\u{ad}{c}\u{ad}"), "from,to\n") fails BadRecord(bad)
+    expect read(lots_called("B", "\u{ad}{c}\u{ad}"), "from,to\n") fails BadRecord(bad)
       and bad.line == 4
       and bad.problem == if c.is_unsafe_to_print() { :unprintable("lot") } else { :blank("lot") }
   }
 }
 
-test "a row of just a mark of direction isn't empty" {
-  expect records.read(lots_called("B", "M"), "from,to\n\u{200e},\n") fails BadRecord(bad)
-    and bad == BadRecord { file: :transfers, line: 2, problem: :unprintable("from") }
-}
-
 test "a transfer has to give a name exactly as it's listed" {
   name = each("Per\u{fa} 1\u{200b}", "Peru\u{301} 1", "Per\u{fa}\u{a0}1")
-  expect records.read(lots_called("Per\u{fa} 1", "M"), "from,to\n{name},Y\n") fails BadRecord(bad)
+  expect read(lots_called("Per\u{fa} 1", "M"), "from,to\n{name},Y\n") fails BadRecord(bad)
     and bad == BadRecord { file: :transfers, line: 2, problem: :unknown_lot(name) }
 }

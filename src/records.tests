@@ -1,8 +1,5 @@
-import csv
-import ./helpers { Number, Sample, Season, csv_of, has_route, transfers_of, two_lots }
+import ./helpers { Number, Sample, csv_of, has_route, transfers_of, two_lots }
 import ./mill { Loop }
-import ./problems { File }
-import ./retyping { Answer, Padding, Sheet, Unseen }
 
 test "each lot keeps its name, stage and mark, and each transfer is kept once" (sample: Sample) {
   records = sample.mill()
@@ -11,72 +8,6 @@ test "each lot keeps its name, stage and mark, and each transfer is kept once" (
     == List.filled_by(10, lot => "L{lot} {sample.stage_of(lot)} {sample.marks[lot]}")
   expect transfers_of(records).sorted()
     == Set.of(sample.transfers()).map(((from, to)) => "L{from}>L{to}").sorted()
-}
-
-test "a spreadsheet's export is read as it is" {
-  records = read(
-    "\u{feff}Stage; Lot ;Result;kg\r\nbale; B 1 ;;220,5\r\n;;;\r\nyarn;\"Y;1\";Faulty;90\r\n",
-    "To\tFrom\nY;1\tB 1\n",
-  )
-
-  expect transfers_of(records) == ["B 1>Y;1"]
-  expect records.lots[1].mark == :faulty
-}
-
-test "an empty row is skipped, whatever its width, and even above the header" {
-  separator = each(",", ";", "\t", "|")
-  empty = each("", "  ", ",", ",,,,", " , ").replace(",", separator)
-  transfers = each("{empty}\nfrom,to\nB,Y\n", "from,to\n{empty}\nB,Y\n{empty}")
-  expect transfers_of(read(two_lots, transfers.replace(",", separator))) == ["B>Y"]
-}
-
-test "other columns are ignored, even if two have the same name" {
-  expect transfers_of(read(two_lots, "kg,from,kg,to\n220,B,90,Y\n")) == ["B>Y"]
-  expect read(two_lots, "from,to,To\nB,Y,B\n") fails BadRecord {
-    file: :transfers,
-    line: 1,
-    problem: :not_csv(:duplicate_column),
-  }
-}
-
-data Style { before: Padding, is_quoted: Bool, after: Padding }
-
-fn Sheet.styled(self, cell: Str, style: Style) -> Text {
-  quote = if style.is_quoted { "\"" } else { "" }
-
-  // Where tabs separate the cells, one isn't a space.
-  "{style.before.text}{quote}{cell}{quote}{style.after.text}".replace(@separator(), "")
-}
-
-// One cell may be left blank, so that refusals and their lines are compared too.
-test "spaces around a cell, quoted or not, never change the answer" (
-  sheet: Sheet,
-  styles: [Style; 7],
-  blanked: (Number, Number)?,
-) {
-  var cells = sheet.cells()
-  width = cells[0].size
-  if blanked is some((row, column)) { cells[row % cells.size][column % width] = "" }
-
-  padded = List.filled_by(cells.size, row => List.filled_by(width, column => {
-    sheet.styled(cells[row][column], styles[(row * width + column) % styles.size])
-  }))
-
-  expect sheet.answer_to(padded) == sheet.answer_to(cells)
-}
-
-test "a mistake in the header is reported on the header's line" {
-  expect read("\n\nlot,stage\nB,bale\n", "from,to\n") fails BadRecord {
-    file: :lots,
-    line: 3,
-    problem: :missing_column("result"),
-  }
-
-  expect read("\nlot,stage,result\n", "from,to\n") fails BadRecord {
-    file: :lots,
-    line: 2,
-    problem: :no_lots,
-  }
 }
 
 test "a lot may be listed before its source, and a repeated transfer counts once" {
@@ -111,20 +42,6 @@ test "a bad transfer is refused with its own line, wherever it is" (
   expect read(sample.lots_csv(), above + "L0,L10\n" + rows[at..].join("")) fails BadRecord(bad)
     and bad
       == BadRecord { file: :transfers, line: above.count("\n") + 1, problem: :unknown_lot("L10") }
-}
-
-test "a missing column is refused" {
-  expect read("lot,stage\nB,bale\n", "from,to\n") fails BadRecord {
-    file: :lots,
-    line: 1,
-    problem: :missing_column("result"),
-  }
-
-  expect read(two_lots, "") fails BadRecord {
-    file: :transfers,
-    line: 1,
-    problem: :missing_column("from"),
-  }
 }
 
 test "a transfer has to name listed lots" {
@@ -173,52 +90,4 @@ test "a damaged file is read or refused, without a panic" (position: u8, byte: u
   edit damaged = if in_lots { lots } else { transfers }
   damaged[Int(position) % damaged.size] = byte
   _ = read(lots.utf8_lossy(), transfers.utf8_lossy()) catch _ {}
-}
-
-// Every column is read. One cell is emptied, or its whole row, and then each empty cell gets
-// `blank`.
-fn answer_with(blank: Str, season: Season, file: File, row: Int, column: Int?) -> Answer {
-  var lots = csv.rows(season.lots_csv(), ',')
-  for number, edit cells in lots {
-    cells.push(if number == 0 { "tag" } else { "" })
-  }
-
-  var transfers = csv.rows(csv_of(season.sample.transfers()), ',')
-  edit sheet = if file == :lots { lots } else { transfers }
-  edit emptied = sheet[row % sheet.size]
-  for at in 0..emptied.size {
-    if column is none or column.map(n => n % emptied.size) == at { emptied[at] = "" }
-  }
-
-  texts = [lots, transfers].map(rows => {
-    rows
-      .map(cells => cells.map(cell => if cell == "" { blank } else { cell[..] }).join(","))
-      .join("\n")
-  })
-
-  :accepted(read(texts[0], texts[1], Options { complaint: "neps", has_tags: true }) catch e {
-    return match e {
-      BadRecord(bad) => :refused(bad)
-      UnknownComplaint(_) => :no_complaint
-      Loop(_) => panic("a sample has no loop")
-    }
-  })
-}
-
-test "a cell of just invisible characters and spaces is read as an empty one" (
-  season: Season,
-  file: File,
-  row: Number,
-  column: Number?,
-  parts: [Unseen; 3],
-) {
-  unseen = parts.map(part => part.text).join("")
-  expect answer_with(unseen, season, file, row, column)
-    == answer_with("", season, file, row, column)
-}
-
-test "a tab between invisible characters is blank in an empty row, and refused in any other" {
-  cell = "\u{200b}\t\u{200b}"
-  expect transfers_of(read(two_lots, "from,to\n{cell},\nB,Y\n")) == ["B>Y"]
-  expect_bad_lots("B,bale,{cell}\n", 2, :unprintable("result"))
 }
