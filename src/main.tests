@@ -1,4 +1,5 @@
-// These tests run the real main on a simulated machine.
+// These tests run the real main on a simulated machine. Each option, and each rule for reading the
+// files, has a file of its own, such as tags.tests or quotes.tests, which uses the helpers here.
 import server/scenarios { CommandResult, read_file, run_command, write_file }
 
 pub const lots_csv = """
@@ -124,6 +125,62 @@ test "suspects with Chinese and Hebrew names are listed in straight columns" wit
   expect run_on("suspects", lots, transfers) == CommandResult { stdout: expected }
 }
 
+test "reused waste is followed, and ties go to the fewest steps and then the name" with scenarios {
+  lots = "lot,stage,result\nB2,bale,\nB1,bale,\nM1,blend,\nM2,blend,\nS1,sliver,\nS2,sliver,\n"
+    + "S3,sliver,\nY1,yarn,faulty\nY2,yarn,faulty\nY3,yarn,\nY4,yarn,\nY5,yarn,\nC1,cone,\n"
+  transfers = "from,to\nB1,M1\nB2,M1\nM1,S1\nM1,S2\nS1,Y1\nS2,Y2\nS1,M2\nM2,S3\nS3,Y3\nS2,Y4\n"
+    + "S3,Y5\nB2,Y5\nB1,Y5\nY2,C1\nY1,C1\nB2,C1\n"
+  expected = """
+    13 lots in 5 stages, and 16 transfers. Marked: 2 faulty, 0 good.
+    11 lots to hold.
+
+    lot  stage   because of   steps
+    C1   cone    Y1 (faulty)      1
+    Y5   yarn    B1 (0 good)      1
+    Y4   yarn    M1 (0 good)      2
+    Y3   yarn    M1 (0 good)      4
+    S1   sliver  M1 (0 good)      1
+    S2   sliver  M1 (0 good)      1
+    S3   sliver  M1 (0 good)      3
+    M1   blend   M1 (0 good)      0
+    M2   blend   M1 (0 good)      2
+    B1   bale    B1 (0 good)      0
+    B2   bale    B2 (0 good)      0
+
+    """
+
+  expect run_on("hold", lots, transfers) == CommandResult { stdout: expected }
+}
+
+test "with nothing to hold, there's no table" with scenarios {
+  lots =
+    "lot,stage,result,complaint\nB1,bale,,\nY1,yarn,faulty,neps\nY2,yarn,good,\nC1,cone,good,\n"
+  expected = """
+    4 lots in 3 stages, and 2 transfers. Marked: 1 faulty, 2 good.
+    Complaint: neps. Set aside: 0 other faulty lots.
+    0 lots to hold. With no common suspect, others may be at risk.
+    Faulty Y1 has no recorded source.
+
+    """
+
+  expect run_on("hold --complaint neps", lots, "from,to\nB1,Y2\nY1,C1\n")
+    == CommandResult { stdout: expected }
+}
+
+test "the hold list names the faulty lot with no source that emptied it" with scenarios {
+  lots = "lot,stage,result\nB1,bale,\nM1,blend,\nY1,yarn,faulty\nY2,yarn,faulty\nY3,yarn,\n"
+    + "Y4,yarn,faulty\n"
+  expected = """
+    6 lots in 3 stages, and 4 transfers. Marked: 3 faulty, 0 good.
+    0 lots to hold. With no common suspect, others may be at risk.
+    Faulty Y4 has no recorded source.
+
+    """
+
+  expect run_on("hold", lots, "from,to\nB1,M1\nM1,Y1\nM1,Y2\nM1,Y3\n")
+    == CommandResult { stdout: expected }
+}
+
 test "a refusal says where the mistake is" with scenarios {
   with_files(lots_csv, transfers_csv, () => {
     write_file("typo.csv", "from,to\nB1,M9\n")
@@ -137,12 +194,6 @@ test "a refusal says where the mistake is" with scenarios {
     expect run_command("suspects lots.csv gone.csv")
       == refusal(2, "gone.csv: no such file or folder")
   })
-}
-
-test "waste that goes back into its own blend is a loop" with scenarios {
-  lots = "lot,stage,result\nB1,bale,\nM1,blend,\nS1,sliver,\nY1,yarn,faulty\n"
-  expect run_on("suspects", lots, "from,to\nB1,M1\nM1,S1\nS1,Y1\nS1,M1\n")
-    == refusal(1, "transfers.csv: a lot can't go into itself: S1 > M1 > S1")
 }
 
 test "each kind of bad lot has its own message, and nothing is drawn" with scenarios {
@@ -248,67 +299,11 @@ test "--stages may have spaces around its names" {
   expect stage_names("bale, open end ,yarn") == ["bale", "open end", "yarn"]
 }
 
-test "any other option may be given again, and the last one counts" with scenarios {
+test "any option but --complaint may be given again, and the last one counts" with scenarios {
   once = run_on("draw --tags --stages bale,blend,yarn", tagged_lots, scanned_transfers)
   twice = "draw --tags --stages yarn -o a.svg --tags --stages bale,blend,yarn -o b.svg"
   with_files(tagged_lots, scanned_transfers, () => {
     expect run_command("{twice} lots.csv transfers.csv") == CommandResult {}
     expect read_file("a.svg") is none and read_file("b.svg") == once.stdout
   })
-}
-
-test "reused waste is followed, and ties go to the fewest steps and then the name" with scenarios {
-  lots = "lot,stage,result\nB2,bale,\nB1,bale,\nM1,blend,\nM2,blend,\nS1,sliver,\nS2,sliver,\n"
-    + "S3,sliver,\nY1,yarn,faulty\nY2,yarn,faulty\nY3,yarn,\nY4,yarn,\nY5,yarn,\nC1,cone,\n"
-  transfers = "from,to\nB1,M1\nB2,M1\nM1,S1\nM1,S2\nS1,Y1\nS2,Y2\nS1,M2\nM2,S3\nS3,Y3\nS2,Y4\n"
-    + "S3,Y5\nB2,Y5\nB1,Y5\nY2,C1\nY1,C1\nB2,C1\n"
-  expected = """
-    13 lots in 5 stages, and 16 transfers. Marked: 2 faulty, 0 good.
-    11 lots to hold.
-
-    lot  stage   because of   steps
-    C1   cone    Y1 (faulty)      1
-    Y5   yarn    B1 (0 good)      1
-    Y4   yarn    M1 (0 good)      2
-    Y3   yarn    M1 (0 good)      4
-    S1   sliver  M1 (0 good)      1
-    S2   sliver  M1 (0 good)      1
-    S3   sliver  M1 (0 good)      3
-    M1   blend   M1 (0 good)      0
-    M2   blend   M1 (0 good)      2
-    B1   bale    B1 (0 good)      0
-    B2   bale    B2 (0 good)      0
-
-    """
-
-  expect run_on("hold", lots, transfers) == CommandResult { stdout: expected }
-}
-
-test "with nothing to hold, there's no table" with scenarios {
-  lots =
-    "lot,stage,result,complaint\nB1,bale,,\nY1,yarn,faulty,neps\nY2,yarn,good,\nC1,cone,good,\n"
-  expected = """
-    4 lots in 3 stages, and 2 transfers. Marked: 1 faulty, 2 good.
-    Complaint: neps. Set aside: 0 other faulty lots.
-    0 lots to hold. With no common suspect, others may be at risk.
-    Faulty Y1 has no recorded source.
-
-    """
-
-  expect run_on("hold --complaint neps", lots, "from,to\nB1,Y2\nY1,C1\n")
-    == CommandResult { stdout: expected }
-}
-
-test "the hold list names the faulty lot with no source that emptied it" with scenarios {
-  lots = "lot,stage,result\nB1,bale,\nM1,blend,\nY1,yarn,faulty\nY2,yarn,faulty\nY3,yarn,\n"
-    + "Y4,yarn,faulty\n"
-  expected = """
-    6 lots in 3 stages, and 4 transfers. Marked: 3 faulty, 0 good.
-    0 lots to hold. With no common suspect, others may be at risk.
-    Faulty Y4 has no recorded source.
-
-    """
-
-  expect run_on("hold", lots, "from,to\nB1,M1\nM1,Y1\nM1,Y2\nM1,Y3\n")
-    == CommandResult { stdout: expected }
 }

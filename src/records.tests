@@ -1,4 +1,6 @@
+import server/scenarios
 import ./helpers { Number, Sample, csv_of, has_route, transfers_of, two_lots }
+import ./main { refusal, run_on }
 import ./mill { Loop }
 
 test "each lot keeps its name, stage and mark, and each transfer is kept once" (sample: Sample) {
@@ -57,6 +59,12 @@ test "a lot can't be made from itself" {
   expect read(two_lots + "C,cone,\n", "from,to\nB,Y\nY,C\nC,B\n") fails Loop {
     names: ["Y", "C", "B"],
   }
+}
+
+test "waste that goes back into its own blend is a loop" with scenarios {
+  lots = "lot,stage,result\nB1,bale,\nM1,blend,\nS1,sliver,\nY1,yarn,faulty\n"
+  expect run_on("suspects", lots, "from,to\nB1,M1\nM1,S1\nS1,Y1\nS1,M1\n")
+    == refusal(1, "transfers.csv: a lot can't go into itself: S1 > M1 > S1")
 }
 
 // The extra transfers may go in any direction, or from a lot to itself.

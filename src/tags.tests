@@ -2,7 +2,7 @@
 import server/scenarios { CommandResult }
 import ./helpers { Number, Season, csv_of, transfers_of }
 import ./main { refusal, run_on, scanned_transfers, tagged_lots }
-import ./mill { Complaint, Loop, Mill }
+import ./mill { Loop, Mill }
 import ./problems { BadRecord, Problem }
 import ./records { Options, read }
 
