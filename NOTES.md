@@ -28,8 +28,6 @@
 ### Rows and cells
 - Spaces of any kind around a cell are dropped, inside or outside its quotes. Other text outside the
   quotes is refused, as is a quote in an unquoted cell.
-- Tabs lose even in a file that they were meant to separate, if a column's name is a list with every
-  needed name in it, such as `moved by, from, to`. Its rows are then refused or misread.
 - Rows of blank cells are skipped, whatever their width, and the first other row is the header. Case
   matters in the names of stages, but not in headers or results.
 - A tab inside a name, or a mark of text direction such as U+200E, is a control character. A name that
@@ -42,9 +40,6 @@
 - A transfer that's recorded twice, as for two deliveries, is one transfer with one cell. That's so
   even if it's recorded once by name and once by tag.
 - A lot's tag may be its own name. A transfer from a lot's name to its own tag is a loop.
-- A run of spaces inside a name isn't one space, so `B 1` with one space and with two are two lots,
-  though a browser draws them alike.
-- Two complaints whose names only look alike are two. The other one's lots are set aside.
 
 ### Refusals
 - These are refused too: no lots, an unknown result, a row that isn't as wide as the header, and a
@@ -70,11 +65,10 @@
 - A faulty lot is a suspect only if it went into all of the other faulty lots, as a bad yarn does
   that's wound onto a bad cone. A lone faulty lot isn't its own suspect.
 - A lot that's marked good can still be a suspect, and isn't its own descendant.
-- Near misses aren't highlighted in the picture, and listing them gives the exit code 0.
+- Near misses aren't highlighted in the picture, and the exit code is still 0.
 - If a faulty lot is the reason to hold another, its good descendants don't count, either in choosing
   the reason or in the rows' order.
 - If nothing is faulty, `hold` prints what `suspects` does.
-- If a faulty lot that was set aside is held, its row doesn't say that it's faulty.
 - In both lists and the picture, an invisible left-to-right mark (U+200E) follows the name of a lot,
   a stage or a complaint in Arabic, Hebrew or another right-to-left script, to keep it in its place.
 
